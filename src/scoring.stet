@@ -1,0 +1,69 @@
+// Where a round's tricks go: into the pot, and out of it when a gong sounds.
+import ./cards { Tempo }
+import ./cycle { Beat, Gong }
+import ./tricks { Seat, seat_count }
+
+pub const tricks_per_round = 12
+
+pub type TrickCount = Int where 0 <= it <= tricks_per_round
+
+pub data Payout { gong: Gong, tricks: Size }
+
+pub type Tally {
+  pub readonly beat: Beat = cycle.cycle_beats,
+  pub readonly tricks_played: TrickCount = 0,
+  pub readonly pot: Size = 0,
+  pub readonly scores: [Size; seat_count] = [0; seat_count],
+}
+  // No trick is lost or paid twice.
+  claim @pot + @scores.sum() == @tricks_played
+
+  // The last trick clears the pot.
+  claim if @tricks_played == tricks_per_round { @pot == 0 }
+
+pub fn Tally.new() -> Tally { Tally {} }
+
+pub fn Tally.is_over(self) -> Bool { @tricks_played == tricks_per_round }
+
+// The gong that the next trick will sound. A piece always ends on the great gong, so the last
+// trick sounds it on any beat.
+pub fn Tally.coming_gong(self, tempo: Tempo) -> Gong? {
+  if @tricks_played == tricks_per_round - 1 { return :great }
+  cycle.gong_at(cycle.advance(@beat, tempo))
+}
+
+// Whether `after` is what becomes of `before` when `winner` takes a trick at this tempo.
+pub spec fn is_settled(before: Tally, after: Tally, winner: Seat, tempo: Tempo) -> Bool {
+  pot = before.pot + 1
+  paid = after.scores[winner] - before.scores[winner]
+  is_right_amount = if after.tricks_played == 12 or after.beat == 16 {
+    paid == pot
+  } else if after.beat is 4 | 8 | 12 {
+    pot <= 2 * paid <= pot + 1
+  } else {
+    paid == 0
+  }
+
+  after.tricks_played == before.tricks_played + 1
+    and after.beat == cycle.advance(before.beat, tempo)
+    and is_right_amount
+    and every seat in 0..seat_count { seat == winner or after.scores[seat] == before.scores[seat] }
+}
+
+// Puts a trick in the pot, moves the beat on, and pays the winner if a gong sounds.
+pub fn Tally.settle(edit self, winner: Seat, tempo: Tempo) -> Payout? {
+  require not @is_over()
+  claim is_settled(old self, self, winner, tempo)
+  claim (result?.tricks else 0) == @scores[winner] - old @scores[winner]
+
+  sounded = @coming_gong(tempo)
+  @beat = cycle.advance(@beat, tempo)
+  @tricks_played += 1
+  @pot += 1
+
+  gong = try sounded
+  paid = gong.payout(@pot)
+  @pot -= paid
+  @scores[winner] += paid
+  Payout { gong, tricks: paid }
+}
