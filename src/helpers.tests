@@ -1,5 +1,7 @@
+import random { Rng }
 import ./boards { Board }
 import ./cards { Card }
+import ./rounds { Round }
 
 pub fn card_named(name: Str) -> Card { Card.parse(name) else panic("a test misspelled a card") }
 
@@ -11,4 +13,15 @@ pub fn board_after(names: Str) -> Board {
   var board = Board.new(0)
   for card in cards_named(names) { _ = board.play(card) }
   board
+}
+
+pub fn random_card(round: Round, edit rng: Rng) -> Card {
+  rng.choice(round.legal_cards()) else panic("a player is stuck")
+}
+
+// A round in which this many cards have been played at random.
+pub fn random_round(play_count: Int, edit rng: Rng) -> Round {
+  var round = Round.deal(rng.below(4), edit rng)
+  for _ in 0..play_count { _ = round.play(random_card(round, edit rng)) }
+  round
 }

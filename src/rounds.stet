@@ -1,0 +1,57 @@
+// A round: the board and all four hands. The real round is one of these, and so is each that a
+// computer player imagines, so the same rules bind both.
+import random { Rng }
+import ./boards { Board, FinishedTrick }
+import ./cards { Card }
+import ./scoring { tricks_per_round }
+import ./tricks { Seat, seat_count }
+
+pub type Hands = [List<Card>; seat_count]
+
+// Everyone holds as many cards as they should, and none of a suit that they've shown to be empty.
+pub spec fn hands_fit(board: Board, hands: Hands) -> Bool {
+  every seat in 0..seat_count {
+    hands[seat].size == board.hand_size(seat)
+      and every card in hands[seat] { not board.has_shown_empty(seat, card.suit) }
+  }
+}
+
+pub type Round { pub readonly board: Board, pub readonly hands: Hands }
+  claim hands_fit(@board, @hands)
+
+pub fn Round.deal(leader: Seat, edit rng: Rng) -> Round {
+  claim result.board == Board.new(leader)
+
+  var deck = cards.deck()
+  rng.shuffle(edit deck)
+  Round {
+    board: Board.new(leader),
+    hands: [share(deck, 0), share(deck, 1), share(deck, 2), share(deck, 3)],
+  }
+}
+
+fn share(deck: [Card], seat: Seat) -> List<Card> {
+  first = seat * tricks_per_round
+  deck[first..first + tricks_per_round].sorted_by(card => (Int(card.suit), card.rank))
+}
+
+// Takes up a round partway through.
+pub fn Round.resume(take board: Board, take hands: Hands) -> Round {
+  proved require hands_fit(board, hands)
+
+  Round { board, hands }
+}
+
+// The hand of the player whose turn it is.
+pub fn Round.hand(self) -> [Card] { @hands[@board.turn()] }
+
+pub fn Round.legal_cards(self) -> List<Card> { @board.trick.legal_cards(@hand()) }
+
+pub fn Round.play(edit self, card: Card) -> FinishedTrick? {
+  // Every caller has to prove that the card is held, and follows suit if it can.
+  proved require @board.trick.allows(@hand(), card)
+
+  edit hand = @hands[@board.turn()]
+  _ = hand.remove(hand.find(card) else panic("a legal card is in its player's hand"))
+  @board.play(card)
+}
