@@ -8,13 +8,21 @@ import ./tricks { Seat, seat_count }
 
 pub type Hands = [List<Card>; seat_count]
 
-// Everyone holds as many cards as they should, and none of a suit that they've shown to be empty.
-pub spec fn hands_fit(board: Board, hands: Hands) -> Bool {
-  every seat in 0..seat_count {
-    hands[seat].size == board.hand_size(seat)
-      and every card in hands[seat] { not board.has_shown_empty(seat, card.suit) }
-  }
+// The player holds as many cards as they should, and none of a suit that they've shown to be empty.
+pub spec fn hand_fits(board: Board, seat: Seat, hand: [Card]) -> Bool {
+  hand.size == board.hand_size(seat)
+    and every card in hand { not board.has_shown_empty(seat, card.suit) }
 }
+
+pub spec fn hands_fit(board: Board, hands: Hands) -> Bool {
+  every seat in 0..seat_count { hand_fits(board, seat, hands[seat]) }
+}
+
+// All that the player whose turn it is may know.
+pub type View { pub readonly board: Board, pub readonly hand: List<Card> }
+  claim hand_fits(@board, @board.turn(), @hand)
+
+pub fn View.legal_cards(self) -> List<Card> { @board.trick.legal_cards(@hand) }
 
 pub type Round { pub readonly board: Board, pub readonly hands: Hands }
   claim hands_fit(@board, @hands)
@@ -44,6 +52,12 @@ pub fn Round.resume(take board: Board, take hands: Hands) -> Round {
 
 // The hand of the player whose turn it is.
 pub fn Round.hand(self) -> [Card] { @hands[@board.turn()] }
+
+pub fn Round.view(self) -> View {
+  claim result.board == @board and result.hand == @hands[@board.turn()]
+
+  View { board: @board, hand: @hand() }
+}
 
 pub fn Round.legal_cards(self) -> List<Card> { @board.trick.legal_cards(@hand()) }
 

@@ -1,0 +1,115 @@
+// Imagines the hands that a player can't see.
+//
+// Dealing at random around the empty suits can reach a dead end, and favors some deals over others.
+// So this counts the deals that fit, draws a number below that count, and builds the deal with that
+// number. Each is then equally likely, and nothing is ever tried twice.
+import random { Rng }
+import ./cards { Card }
+import ./rounds { Hands, Round, View }
+import ./tricks { Seat, seat_count }
+
+// How many cards each player is still to be dealt.
+type Room = [Size; seat_count]
+
+pub type Sampler {
+  pub readonly view: View,
+  unseen: List<Card>,
+  deal_counts: Map<Room, Int> = Map(),  // The largest is 36! / 12!^3, which is under 2^52.
+}
+
+pub fn Sampler.new(view: View) -> Sampler {
+  claim result.view == view
+
+  var sampler = Sampler { view, unseen: view.board.unseen_cards(view.hand) }
+  sampler.count_deals(room_at_start(view))
+  sampler
+}
+
+pub fn Sampler.sample(self, edit rng: Rng) -> Round {
+  claim result.view() == @view
+
+  // Nobody is given a suit that they've failed to follow.
+  claim every play in @view.board.plays {
+    play.card.suit == play.led or every card in result.hands[play.seat] { card.suit != play.led }
+  }
+
+  number = rng.below(@deal_count(room_at_start(@view)))
+  Round.resume(@view.board, @numbered_deal(number))
+}
+
+fn room_at_start(view: View) -> Room {
+  var room: Room = [0; seat_count]
+  for seat in 0..seat_count {
+    if seat != view.board.turn() { room[seat] = view.board.hand_size(seat) }
+  }
+
+  room
+}
+
+// Cards are dealt from the end of `unseen`, so the room that's left tells which is next.
+fn Sampler.next_card(self, room: Room) -> Card { @unseen[room.sum() - 1] }
+
+// The room that's left if this player takes the next card, or none if they can't.
+fn Sampler.room_after(self, room: Room, seat: Seat) -> Room? {
+  if room[seat] == 0 or @view.board.has_shown_empty(seat, @next_card(room).suit) { return none }
+
+  var rest = room
+  rest[seat] -= 1
+  rest
+}
+
+// Fills in `deal_counts` for this room, and for each that it can lead to.
+fn Sampler.count_deals(edit self, room: Room) {
+  claim @view == old @view
+
+  if @deal_counts.has(room) { return }
+
+  var count = if room.sum() == 0 { 1 } else { 0 }
+  for seat in 0..seat_count {
+    rest = @room_after(room, seat) else continue
+    @count_deals(rest)
+    count += @deal_count(rest)
+  }
+
+  @deal_counts[room] = count
+}
+
+// How many ways there are to finish the deal.
+fn Sampler.deal_count(self, room: Room) -> Int {
+  @deal_counts.get(room) else panic("every room that a deal can reach has been counted")
+}
+
+// Deals are numbered from 0, in order of who takes the first card, then the second, and so on.
+fn Sampler.numbered_deal(self, number: Int) -> Hands {
+  claim rounds.hands_fit(@view.board, result) and result[@view.board.turn()] == @view.hand
+
+  var hands: Hands = [[], [], [], []], room = room_at_start(@view), to_skip = number
+  hands[@view.board.turn()] = @view.hand
+  while room.sum() > 0 {
+    invariant hands[@view.board.turn()] == @view.hand
+    invariant every seat in 0..seat_count {
+      hands[seat].size + room[seat] == @view.board.hand_size(seat)
+        and every card in hands[seat] { not @view.board.has_shown_empty(seat, card.suit) }
+    }
+
+    taker = @next_taker(room, edit to_skip)
+    hands[taker].push(@next_card(room))
+    room[taker] -= 1
+  }
+
+  hands
+}
+
+// Who takes the next card. The deals that give it to an earlier seat are taken off `to_skip`.
+fn Sampler.next_taker(self, room: Room, edit to_skip: Int) -> Seat {
+  claim @room_after(room, result) is not none
+
+  for seat in 0..seat_count {
+    rest = @room_after(room, seat) else continue
+    count = @deal_count(rest)
+    if to_skip < count { return seat }
+    to_skip -= count
+  }
+
+  panic("a deal's number is below the count of deals")
+}
