@@ -1,0 +1,59 @@
+import ./helpers { board_after, card_named, cards_named, random_card, random_round }
+
+type PlayCount = Int where 0 <= it < 48
+
+test "it finds a legal card in any position" (seed: Int, play_count: PlayCount) {
+  var rng = random.new(seed)
+  round = random_round(play_count, edit rng)
+  expect round.legal_cards().has(choose_card(round.view(), 1, edit rng))
+}
+
+// Ten tricks that use all of the deck but S1, S2, S4 to S8 and S12. They leave seat 0 to lead from
+// the gong on beat 4, at tempo 3, with one trick in the pot.
+const ten_tricks = """
+  B12 B1 B3 B2  B11 B4 B5 B6  B10 B7 B8 B9
+  G12 G1 G3 G2  G11 G4 G5 G6  G10 G7 G8 G9
+  R12 R1 R3 R2  R11 R4 R5 R6  R10 R7 R8 R9
+  S11 S3 S9 S10
+  """
+
+// Seat 3 is the last to play to the eleventh trick.
+fn endgame(trick: Str, hidden: [Str], hand: Str) -> View {
+  hands = [
+    cards_named(hidden[0]),
+    cards_named(hidden[1]),
+    cards_named(hidden[2]),
+    cards_named(hand),
+  ]
+  Round.resume(board_after("{ten_tricks} {trick}"), hands).view()
+}
+
+test "it lets a trick go, to keep its high card for the great gong" {
+  var rng = random.new(1)
+  view = endgame("S5 S6 S7", ["S1", "S2", "S8"], "S12 S4")
+  expect forecasts(view, 10, edit rng) == [
+    Forecast { card: card_named("S12"), tricks: 0.0 },
+    Forecast { card: card_named("S4"), tricks: 3.0 },
+  ]
+  expect choose_card(view, 10, edit rng) == card_named("S4")
+}
+
+test "it takes far more than its share from players who choose at random" {
+  var rng = random.new(1), total = 0
+  for number in 0..60 {
+    var round = Round.deal(number % 4, edit rng)
+    while not round.board.is_over() {
+      card = if round.board.turn() == 0 {
+        choose_card(round.view(), 10, edit rng)
+      } else {
+        random_card(round, edit rng)
+      }
+
+      _ = round.play(card)
+    }
+
+    total += round.board.tally.scores[0]
+  }
+
+  expect total > 270  // An even share is 180.
+}
