@@ -1,0 +1,86 @@
+// The lines that describe a game.
+import ./boards { Board, FinishedTrick }
+import ./cards { Card }
+import ./cycle { Beat }
+import ./scoring { tricks_per_round }
+import ./tricks { Seat, seat_count }
+
+pub table Player | title: Str {
+  you            | "You"
+  ketut          | "Ketut"
+  sari           | "Sari"
+  wayan          | "Wayan"
+  dewi           | "Dewi"
+}
+
+pub type Players = [Player; seat_count]
+pub type Scores = [Size; seat_count]
+
+// Returns "You play" or "Sari plays".
+fn Player.does(self, verb: Str) -> Text {
+  if self is :you { "You {verb}" } else { "{@title} {verb}s" }
+}
+
+fn trick_count(count: Int) -> Text { count.with_noun("trick", "tricks") }
+
+pub fn scores_line(players: Players, scores: Scores) -> Text {
+  List.filled_by(seat_count, seat => "{players[seat].title} {scores[seat]}").join(", ")
+}
+
+// Draws the cycle, with brackets around the beat that the music has reached.
+fn cycle_line(current: Beat) -> Text {
+  var line = ""
+  for beat in 1..=cycle.cycle_beats {
+    line.add(if beat == current { "[" } else if beat == current + 1 { "]" } else { " " })
+    line.add(match cycle.gong_at(beat) {
+      none => "."
+      some(:small) => "o"
+      some(:great) => "O"
+    })
+  }
+
+  line + if current == cycle.cycle_beats { "]" } else { " " }
+}
+
+pub fn trick_heading(players: Players, board: Board) -> Text {
+  tally = board.tally
+  """
+
+    Trick {tally.tricks_played + 1} of {tricks_per_round}   ({scores_line(players, tally.scores)})
+     {cycle_line(tally.beat)}  tempo {board.tempo}, pot {tally.pot}
+    """
+}
+
+pub fn play_line(player: Player, card: Card, board_before: Board) -> Text {
+  played = "  {player.does("play")} {card}"
+  tempo = card.drum() else return "{played}."
+  if tempo > board_before.tempo { return "{played}. Tak-tak! The tempo quickens to {tempo}." }
+  if tempo < board_before.tempo { return "{played}. Dhung... The tempo slows to {tempo}." }
+  "{played}. The drum holds the tempo at {tempo}."
+}
+
+pub fn outcome_line(players: Players, finished: FinishedTrick, pot_after: Size) -> Text {
+  winner = players[finished.winner]
+  won = "  {winner.does("win")} with {finished.card}."
+  payout = finished.payout else return "{won} No gong, so the pot grows to {pot_after}."
+
+  collected = "{winner.does("collect")} {trick_count(payout.tricks)}"
+  match payout.gong {
+    :small => "{won} (gong) {collected}, leaving {pot_after} in the pot."
+    :great => "{won} ((( GONG ))) {collected}, the whole pot."
+  }
+}
+
+pub fn verdict(players: Players, totals: Scores) -> Text {
+  best = totals.max() else panic("there are four scores")
+  var winners = List<Player>()
+  for seat, total in totals {
+    if total == best { winners.push(players[seat]) }
+  }
+
+  if winners is [winner] {
+    return "{winner.does("win")} the game with {trick_count(best)}."
+  }
+
+  "{winners.map(winner => winner.title).join(" and ")} share the game, with {trick_count(best)} each."
+}
