@@ -1,7 +1,8 @@
 // The lines that describe a game.
 import ./boards { Board, FinishedTrick }
-import ./cards { Card }
+import ./cards { Card, Suit }
 import ./cycle { Beat }
+import ./rounds { View }
 import ./scoring { tricks_per_round }
 import ./tricks { Seat, seat_count }
 
@@ -49,6 +50,46 @@ pub fn trick_heading(players: Players, board: Board) -> Text {
     Trick {tally.tricks_played + 1} of {tricks_per_round}   ({scores_line(players, tally.scores)})
      {cycle_line(tally.beat)}  tempo {board.tempo}, pot {tally.pot}
     """
+}
+
+// Drums are marked with a star.
+fn card_list(shown: [Card]) -> Text {
+  shown.map(card => if card.drum() is none { "{card}" } else { "{card}*" }).join(" ")
+}
+
+pub fn hand_line(hand: [Card]) -> Text {
+  groups = Suit.all.map(suit => card_list(hand.filter(card => card.suit == suit)))
+  "Your hand: {groups.filter(group => not group.is_empty()).join(" | ")}"
+}
+
+// What winning this trick is worth, unless another drum is played.
+pub fn stakes_line(board: Board) -> Text {
+  tally = board.tally
+  start = if tally.is_last_trick() {
+    "The last trick"
+  } else {
+    "At tempo {board.tempo}, this trick"
+  }
+
+  gong = tally.coming_gong(board.tempo) else {
+    shortfall = cycle.beats_to_gong(tally.beat) - board.tempo
+    return "{start} stops {shortfall.with_noun("beat", "beats")} short of a gong."
+  }
+
+  prize = trick_count(gong.payout(tally.pot + 1))
+  match gong {
+    :small => "{start} sounds a small gong, for {prize}."
+    :great => "{start} sounds the GREAT GONG, for {prize}."
+  }
+}
+
+pub fn prompt_line(view: View) -> Text {
+  led = view.board.trick.led_suit() else return "Your turn. Lead any card."
+  if not view.hand.any(card => card.suit == led) {
+    return "Your turn. You have no {led.title}, so play any card."
+  }
+
+  "Your turn. Follow {led.title}: {card_list(view.legal_cards())}"
 }
 
 pub fn play_line(player: Player, card: Card, board_before: Board) -> Text {

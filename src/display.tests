@@ -1,4 +1,4 @@
-import ./helpers { board_after, card_named }
+import ./helpers { board_after, card_named, cards_named }
 
 const players: Players = [:you, :sari, :wayan, :dewi]
 
@@ -20,6 +20,17 @@ test "a trick's heading has the scores, the beat, the tempo and the pot" {
     "Trick 3 of 12   (You 0, Sari 1, Wayan 0, Dewi 0)",
     "  . . .[o]. . . o . . . o . . . O   tempo 3, pot 1",
   ]
+}
+
+test "a hand is grouped by suit, with its drums marked" {
+  expect hand_line(cards_named("B3 B4 S1 S12")) == "Your hand: B3* B4 | S1* S12"
+}
+
+test "the stakes follow the latest drum" {
+  expect stakes_line(board_after("G9 G8 G7 G6  S9"))
+    == "At tempo 2, this trick sounds a small gong, for 1 trick."
+  expect stakes_line(board_after("G9 G8 G7 G6  S9 S1"))
+    == "At tempo 1, this trick stops 1 beat short of a gong."
 }
 
 test "a drum says what it does to the tempo" {

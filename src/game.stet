@@ -1,7 +1,9 @@
 // Runs a game, and prints it as it goes.
+import io
 import random { Rng }
 import ./computer { SampleCount }
 import ./display { Players, Scores }
+import ./human
 import ./rounds { Round }
 import ./tricks { seat_count }
 
@@ -18,13 +20,14 @@ pub data Game { players: Players, level: Level, round_count: RoundCount, seed: u
 
 pub fn Game.play(self) {
   Console.print("Tricks Before the Gong (seed {@seed})")
+  if @players.has(:you) { human.welcome() }
 
   // The dealer has its own generator, so that a seed gives the same deals however they're played.
   var dealer = random.stream(@seed, 0), rng = random.stream(@seed, 1)
-  var totals: Scores = [0; seat_count]
+  var totals: Scores = [0; seat_count], input = io.stdin()
   for index in 0..@round_count {
     Console.print("\n=== Round {index + 1} of {@round_count} ===")
-    scores = @play_round(Round.deal(index % seat_count, edit dealer), edit rng)
+    scores = @play_round(Round.deal(index % seat_count, edit dealer), edit input, edit rng)
     for seat, score in scores { totals[seat] += score }
 
     Console.print("\nThis round: {display.scores_line(@players, scores)}")
@@ -34,8 +37,8 @@ pub fn Game.play(self) {
   Console.print("\n{display.verdict(@players, totals)}")
 }
 
-fn Game.play_round(self, take round: Round, edit rng: Rng) -> Scores {
-  claim result.sum() == 12
+fn Game.play_round(self, take round: Round, edit input: io.Reader, edit rng: Rng) -> Scores {
+  claim if succeeds { result.sum() == 12 }
 
   while not round.board.is_over() {
     view = round.view()
@@ -44,7 +47,12 @@ fn Game.play_round(self, take round: Round, edit rng: Rng) -> Scores {
     }
 
     player = @players[view.board.turn()]
-    card = computer.choose_card(view, @level.samples, edit rng)
+    card = if player is :you {
+      human.choose_card(view, edit input)
+    } else {
+      computer.choose_card(view, @level.samples, edit rng)
+    }
+
     Console.print(display.play_line(player, card, view.board))
     if round.play(card) is some(finished) {
       Console.print(display.outcome_line(@players, finished, round.board.tally.pot))

@@ -1,11 +1,14 @@
 import cli
+import io
 import ./game { Game, Level, RoundCount }
+import ./human
 
 // Tricks Before the Gong: a card game in which tricks wait in a pot until a gong sounds.
 data Options {
   rounds: RoundCount = 4,  // how many rounds to play
   level: Level = :normal,  // how well the computer plays
   seed: u64?,              // deal the same cards as an earlier game
+  watch: Bool,             // let a computer player take your seat
 }
 
 Options is cli.Cli { level as "--level" }
@@ -15,12 +18,19 @@ const fresh_seed_count = 1_000_000_000
 
 fn main() -> u8 {
   options = cli.read<Options>("gong") catch e { return cli.report(e) }
-  Game {
-    players: [:ketut, :sari, :wayan, :dewi],
+  chosen = Game {
+    players: [if options.watch { :ketut } else { :you }, :sari, :wayan, :dewi],
     level: options.level,
     round_count: options.rounds,
     seed: options.seed else u64(Random.below(fresh_seed_count)),
-  }.play()
+  }
+
+  chosen.play() catch e {
+    match e {
+      human.Quit(_) => Console.print("You leave the game unfinished. Goodbye!")
+      io.Error(reason) => return io.report(1, "gong: {reason}")
+    }
+  }
 
   0
 }

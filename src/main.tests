@@ -1,12 +1,13 @@
 // These tests run the real main on a simulated machine.
 import server/scenarios { run_command }
+import ./cards
 import ./referee
 
 fn with_game(scene: fn()) { scenarios.run(main, autostart: false, scene) }
 
 test "four computer players keep to the rules" (seed: u64) with scenarios {
   with_game(() => {
-    run = run_command("--level easy --rounds 2 --seed {seed}")
+    run = run_command("--watch --level easy --rounds 2 --seed {seed}")
     expect run.exit_code == 0 and run.stderr == ""
     referee.check_game(run.stdout, ["Ketut", "Sari", "Wayan", "Dewi"], 2)
   })
@@ -17,5 +18,50 @@ test "a wrong option is refused before any card is dealt" with scenarios {
   with_game(() => {
     run = run_command(arguments)
     expect run.exit_code == 2 and run.stdout == ""
+  })
+}
+
+// Typing the whole deck once for each trick is sure to finish a game, with many refusals on the
+// way.
+fn every_card(trick_count: Size) -> Text {
+  cards.deck().map(card => "{card}\n").join("").repeat(trick_count)
+}
+
+test "a person who tries every card can only play legal ones" (seed: u64) with scenarios {
+  with_game(() => {
+    run = run_command("--level easy --rounds 2 --seed {seed}", input: every_card(24))
+    expect run.exit_code == 0 and run.stderr == ""
+    referee.check_game(run.stdout, ["You", "Sari", "Wayan", "Dewi"], 2)
+  })
+}
+
+// Seed 7 deals you B7 B11 B12 G8 G10 G12 R1 R8 R9 R12 S1 S4.
+fn output_for(input: Str) -> Text {
+  run = run_command("--rounds 1 --seed 7", input: input)
+  expect run.exit_code == 0 and run.stderr == ""
+  run.stdout
+}
+
+test "a refused line says why, and the player is asked again" with scenarios {
+  with_game(() => {
+    expect output_for("b1\n").contains("You don't hold B1.\nYour turn. Lead any card.\n")
+    expect output_for("b13\n").contains("That isn't a card or a command.\n")
+    expect output_for("b12\ns4\nb7\n")
+      .contains("You must follow suit when you can.\nYour turn. Follow Gambang: G8 G10 G12\n")
+  })
+}
+
+test "quitting, or the end of the input, ends the game at once" with scenarios {
+  input = each("", "quit\nb7\n")
+  with_game(() => {
+    expect output_for(input).ends_with("Lead any card.\nYou leave the game unfinished. Goodbye!\n")
+    expect not output_for(input).contains("You play")
+  })
+}
+
+test "the rules and the commands are shown again on request" with scenarios {
+  with_game(() => {
+    expect output_for("rules\n").count("Collect the most tricks") == 2
+    expect output_for("help\n").count("Type a card") == 2
   })
 }

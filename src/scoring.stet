@@ -25,10 +25,12 @@ pub fn Tally.new() -> Tally { Tally {} }
 
 pub fn Tally.is_over(self) -> Bool { @tricks_played == tricks_per_round }
 
+pub fn Tally.is_last_trick(self) -> Bool { @tricks_played == tricks_per_round - 1 }
+
 // The gong that the next trick will sound. A piece always ends on the great gong, so the last
 // trick sounds it on any beat.
 pub fn Tally.coming_gong(self, tempo: Tempo) -> Gong? {
-  if @tricks_played == tricks_per_round - 1 { return :great }
+  if @is_last_trick() { return :great }
   cycle.gong_at(cycle.advance(@beat, tempo))
 }
 

@@ -8,14 +8,14 @@ expect_total() {
   [ "$total" = "$2" ] || { echo "$1: expected $2 tricks to be paid, but got $total"; exit 1; }
 }
 
-"$PROGRAM" --level easy --rounds 500 --seed 1 > long
+"$PROGRAM" --watch --level easy --rounds 500 --seed 1 > long
 expect_total long 6000
 
-"$PROGRAM" --level hard --seed 18446744073709551615 > hard
+"$PROGRAM" --watch --level hard --seed 18446744073709551615 > hard
 expect_total hard 48
 
 # The seed that a game prints gives the same game again.
-"$PROGRAM" > first
+"$PROGRAM" --watch > first
 seed=$(sed -n '1s/.*(seed \([0-9]*\))/\1/p' first)
-"$PROGRAM" --seed "$seed" > second
+"$PROGRAM" --watch --seed "$seed" > second
 diff first second

@@ -1,0 +1,65 @@
+// Asks the person at the terminal for a card.
+import io
+import ./cards { Card }
+import ./display
+import ./rounds { View }
+
+pub type Quit {}
+
+type Command = play(Card) | rules | help | quit
+
+const help = "Type a card, such as S7, to play it. You can also type rules, help or quit."
+
+const rules = """
+  Collect the most tricks to win. A round has 12.
+
+  Tricks  There are four suits, ranked 1 to 12, and no trumps. Follow suit if
+          you can. The highest card of the suit that was led wins, and its
+          player leads next. But the trick itself goes into the pot.
+  Gongs   Each trick moves the music on by the tempo, round 16 beats:
+            . . . o . . . o . . . o . . . O
+          Win a trick that lands on a small gong (o) to collect half the pot,
+          rounded up. The great gong (O) pays it all. The music always stops
+          at a gong, and the last trick sounds the great gong on any beat.
+  Drums   A 1, 2 or 3 is a drum (*), and sets the tempo to its number, even
+          out of suit. That counts at once, and lasts until the next drum.
+
+  Save your high cards for the gongs, and use drums to spoil the others' timing.
+  """
+
+pub fn welcome() { Console.print("\n{rules}\n\n{help}") }
+
+fn parse_command(line: [u8]) -> Command? {
+  word = (try line.utf8()).trim().lower_ascii()
+  match word {
+    "rules" => :rules
+    "help" | "?" | "" => :help
+    "quit" | "q" => :quit
+    else => :play(try Card.parse(word.trim_suffix("*")))  // A drum may be typed as it's shown.
+  }
+}
+
+// Fails with Quit if the player leaves, or their input ends.
+pub fn choose_card(view: View, edit input: io.Reader) -> Card {
+  claim if succeeds { view.board.trick.allows(view.hand, result) }
+
+  Console.print(display.hand_line(view.hand))
+  Console.print(display.stakes_line(view.board))
+  loop {
+    Console.print(display.prompt_line(view))
+    line = input.read_line() else fail Quit {}
+    command = parse_command(line) else {
+      Console.print("That isn't a card or a command.\n{help}")
+      continue
+    }
+
+    match command {
+      :play(card) if view.board.trick.allows(view.hand, card) => return card
+      :play(card) if view.hand.has(card) => Console.print("You must follow suit when you can.")
+      :play(card) => Console.print("You don't hold {card}.")
+      :rules => Console.print(rules)
+      :help => Console.print(help)
+      :quit => fail Quit {}
+    }
+  }
+}
