@@ -1,6 +1,7 @@
 // The lines that describe a game.
 import ./boards { Board, FinishedTrick }
 import ./cards { Card, Suit }
+import ./computer { Forecast }
 import ./cycle { Beat }
 import ./rounds { View }
 import ./scoring { tricks_per_round }
@@ -57,9 +58,36 @@ fn card_list(shown: [Card]) -> Text {
   shown.map(card => if card.drum() is none { "{card}" } else { "{card}*" }).join(" ")
 }
 
-pub fn hand_line(hand: [Card]) -> Text {
-  groups = Suit.all.map(suit => card_list(hand.filter(card => card.suit == suit)))
-  "Your hand: {groups.filter(group => not group.is_empty()).join(" | ")}"
+fn cards_by_suit(shown: [Card]) -> List<Text> {
+  groups = Suit.all.map(suit => card_list(shown.filter(card => card.suit == suit)))
+  groups.filter(group => not group.is_empty())
+}
+
+pub fn hand_line(hand: [Card]) -> Text { "Your hand: {cards_by_suit(hand).join(" | ")}" }
+
+// What a player with a perfect memory would know about the other hands.
+pub fn unseen_lines(players: Players, view: View) -> Text {
+  unseen = view.board.unseen_cards(view.hand)
+  if unseen.is_empty() { return "The others have no cards left." }
+
+  var lines = "The others hold:"
+  for group in cards_by_suit(unseen) { lines.add("\n  {group}") }
+  for seat, player in players {
+    empty_suits = Suit.all.filter(suit => view.board.has_shown_empty(seat, suit))
+    if seat == view.board.turn() or empty_suits.is_empty() { continue }
+    lines.add("\n{player.title} has no {empty_suits.map(suit => suit.title).join(" or ")}.")
+  }
+
+  lines
+}
+
+pub fn hint_lines(forecasts: [Forecast]) -> Text {
+  var lines = "Tricks that you can expect to collect in the rest of this round:"
+  for forecast in forecasts.sorted_by(forecast => -forecast.tricks) {
+    lines.add("\n  {card_list([forecast.card]).pad_end(4)} {forecast.tricks.to_fixed(1)}")
+  }
+
+  lines
 }
 
 // What winning this trick is worth, unless another drum is played.

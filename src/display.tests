@@ -52,3 +52,25 @@ test "the most tricks win, and a tie is shared" {
   expect verdict(players, [1, 2, 9, 0]) == "Wayan wins the game with 9 tricks."
   expect verdict(players, [5, 2, 0, 5]) == "You and Dewi share the game, with 5 tricks each."
 }
+
+test "the unseen cards are listed by suit, with the suits that the others have run out of" {
+  board = board_after("""
+    B12 B1 B2 B3  B11 B4 B5 B6  B10 B7 B8 G1  B9 G2 G3 G4  G12 G5 G6 G7
+    G11 G8 G9 R1  R12 R2 R3 R4  R11 R5 R6 R7  S12 S1 S2 S4  S11 S5 S6 S7
+    """)
+  hands = [
+    cards_named("S9 S10"),
+    cards_named("G10 R8"),
+    cards_named("R9 S3"),
+    cards_named("R10 S8"),
+  ]
+  expect unseen_lines(players, rounds.Round.resume(board, hands).view()) == """
+    The others hold:
+      G10
+      R8 R9 R10
+      S3* S8
+    Sari has no Bonang.
+    Wayan has no Bonang.
+    Dewi has no Bonang or Gambang.
+    """
+}

@@ -48,7 +48,7 @@ fn Game.play_round(self, take round: Round, edit input: io.Reader, edit rng: Rng
 
     player = @players[view.board.turn()]
     card = if player is :you {
-      human.choose_card(view, edit input)
+      human.choose_card(@players, view, edit input)
     } else {
       computer.choose_card(view, @level.samples, edit rng)
     }

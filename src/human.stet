@@ -1,14 +1,23 @@
 // Asks the person at the terminal for a card.
 import io
+import random
 import ./cards { Card }
-import ./display
+import ./computer
+import ./display { Players }
 import ./rounds { View }
 
 pub type Quit {}
 
-type Command = play(Card) | rules | help | quit
+type Command = play(Card) | hint | unseen | rules | help | quit
 
-const help = "Type a card, such as S7, to play it. You can also type rules, help or quit."
+const hint_samples = 1000
+
+const help = """
+  Type a card, such as S7, to play it. Or type:
+    hint    to see what each of your cards is likely to be worth
+    unseen  to list the cards still out, and who has run out of a suit
+    rules, help or quit
+  """
 
 const rules = """
   Collect the most tricks to win. A round has 12.
@@ -32,6 +41,8 @@ pub fn welcome() { Console.print("\n{rules}\n\n{help}") }
 fn parse_command(line: [u8]) -> Command? {
   word = (try line.utf8()).trim().lower_ascii()
   match word {
+    "hint" => :hint
+    "unseen" => :unseen
     "rules" => :rules
     "help" | "?" | "" => :help
     "quit" | "q" => :quit
@@ -39,8 +50,14 @@ fn parse_command(line: [u8]) -> Command? {
   }
 }
 
+// A hint has a generator of its own, so that asking for one can't change how the others play.
+fn hint(view: View) -> Text {
+  var rng = random.new(0)
+  display.hint_lines(computer.forecasts(view, hint_samples, edit rng))
+}
+
 // Fails with Quit if the player leaves, or their input ends.
-pub fn choose_card(view: View, edit input: io.Reader) -> Card {
+pub fn choose_card(players: Players, view: View, edit input: io.Reader) -> Card {
   claim if succeeds { view.board.trick.allows(view.hand, result) }
 
   Console.print(display.hand_line(view.hand))
@@ -49,7 +66,7 @@ pub fn choose_card(view: View, edit input: io.Reader) -> Card {
     Console.print(display.prompt_line(view))
     line = input.read_line() else fail Quit {}
     command = parse_command(line) else {
-      Console.print("That isn't a card or a command.\n{help}")
+      Console.print("That isn't a card or a command. Type help for a list.")
       continue
     }
 
@@ -57,6 +74,8 @@ pub fn choose_card(view: View, edit input: io.Reader) -> Card {
       :play(card) if view.board.trick.allows(view.hand, card) => return card
       :play(card) if view.hand.has(card) => Console.print("You must follow suit when you can.")
       :play(card) => Console.print("You don't hold {card}.")
+      :hint => Console.print(hint(view))
+      :unseen => Console.print(display.unseen_lines(players, view))
       :rules => Console.print(rules)
       :help => Console.print(help)
       :quit => fail Quit {}

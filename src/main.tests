@@ -45,7 +45,7 @@ fn output_for(input: Str) -> Text {
 test "a refused line says why, and the player is asked again" with scenarios {
   with_game(() => {
     expect output_for("b1\n").contains("You don't hold B1.\nYour turn. Lead any card.\n")
-    expect output_for("b13\n").contains("That isn't a card or a command.\n")
+    expect output_for("b13\n").contains("That isn't a card or a command. Type help for a list.\n")
     expect output_for("b12\ns4\nb7\n")
       .contains("You must follow suit when you can.\nYour turn. Follow Gambang: G8 G10 G12\n")
   })
@@ -63,5 +63,22 @@ test "the rules and the commands are shown again on request" with scenarios {
   with_game(() => {
     expect output_for("rules\n").count("Collect the most tricks") == 2
     expect output_for("help\n").count("Type a card") == 2
+  })
+}
+
+test "a hint lists the legal cards, best first" with scenarios {
+  with_game(() => {
+    (_, some(hint)) =
+      output_for("b12\ns4\nhint\n").cut_text("rest of this round:\n") else panic("no hint")
+    rows = hint.lines().filter(line => line.starts_with("  ")).map(line => line.words().list())
+    expect rows.map(row => row[0]).sorted() == ["G10", "G12", "G8"]
+    expect rows.map(row => row[1]).reversed().is_sorted()
+  })
+}
+
+test "asking for help changes nothing that's played" with scenarios {
+  with_game(() => {
+    helped = output_for("hint\nunseen\n" + every_card(12)).cut_text("  You play").1
+    expect helped is not none and helped == output_for(every_card(12)).cut_text("  You play").1
   })
 }
