@@ -1,7 +1,7 @@
 // A round: the board and all four hands. The real round is one of these, and so is each that a
 // computer player imagines, so the same rules bind both.
 import random { Rng }
-import ./boards { Board, FinishedTrick }
+import ./boards { Board, FinishedTrick, Play }
 import ./cards { Card }
 import ./scoring { tricks_per_round }
 import ./tricks { Seat, seat_count }
@@ -64,6 +64,18 @@ pub fn Round.legal_cards(self) -> List<Card> { @board.trick.legal_cards(@hand())
 pub fn Round.play(edit self, card: Card) -> FinishedTrick? {
   // Every caller has to prove that the card is held, and follows suit if it can.
   proved require @board.trick.allows(@hand(), card)
+
+  // That very card goes from its player's hand to the board, and no other card moves.
+  claim @board.plays
+    == old @board.plays
+      + [Play { seat: old @board.turn(), card, led: old @board.trick.led_suit() else card.suit }]
+  claim every seat: Seat {
+    if seat == old @board.turn() {
+      is_permutation(@hands[seat] + [card], (old @hands)[seat])
+    } else {
+      @hands[seat] == (old @hands)[seat]
+    }
+  }
 
   edit hand = @hands[@board.turn()]
   _ = hand.remove(hand.find(card) else panic("a legal card is in its player's hand"))

@@ -21,6 +21,9 @@ pub type Tally {
   // The last trick clears the pot.
   claim if @tricks_played == tricks_per_round { @pot == 0 }
 
+  // Nothing but the great gong clears it, so a small gong always pays just a part.
+  claim if @pot == 0 { @beat == 16 or @tricks_played == tricks_per_round }
+
 pub fn Tally.new() -> Tally { Tally {} }
 
 pub fn Tally.is_over(self) -> Bool { @tricks_played == tricks_per_round }

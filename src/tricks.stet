@@ -58,6 +58,9 @@ pub fn Trick.best_position(self) -> Size {
 pub fn Trick.winner(self) -> Seat {
   require not @cards.is_empty()
 
+  // The winner is as many seats after the leader as the best card is after the first.
+  claim (result - @leader - @best_position()) % 4 == 0
+
   @seat_at(@best_position())
 }
 
