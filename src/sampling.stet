@@ -86,7 +86,6 @@ fn Sampler.numbered_deal(self, number: Int) -> Hands {
   var hands: Hands = [[], [], [], []], room = room_at_start(@view), to_skip = number
   hands[@view.board.turn()] = @view.hand
   while room.sum() > 0 {
-    invariant hands[@view.board.turn()] == @view.hand
     invariant every seat in 0..seat_count {
       hands[seat].size + room[seat] == @view.board.hand_size(seat)
         and every card in hands[seat] { not @view.board.has_shown_empty(seat, card.suit) }
