@@ -17,3 +17,14 @@ SPEC.md is a short brief. Where it could be read two ways, this is how it was re
 5. The last trick clears the pot.
 6. A computer player never imagines a card in the hand of someone who has shown that suit to be empty.
 7. A computer player never sees another player's hand.
+
+## Other rules
+- Each round starts on the great gong's beat, at tempo 2, with an empty pot.
+- You lead the first round, and the opening lead moves on one seat each round.
+- Players who tie for the most tricks share the game.
+- A seed gives the same deals however they're played. With the same level and the same cards from
+  you, it gives the same game, and asking for a hint doesn't change that.
+- A line that isn't a legal card or a command is refused with the reason, and you're asked again. A
+  blank line shows the commands.
+- `quit`, or the end of the input, leaves the game with no winner, and exits with 0. Input that can't
+  be read exits with 1, and a wrong option with 2.
