@@ -35,6 +35,8 @@ pub fn Board.has_shown_empty(self, seat: Seat, suit: Suit) -> Bool {
   @plays.any(play => play.seat == seat and play.led == suit and play.card.suit != suit)
 }
 
+pub spec fn Board.played_cards(self) -> [Card] { @plays.map(play => play.card) }
+
 // The cards that the holder of this hand knows to be in the other hands.
 pub fn Board.unseen_cards(self, hand: [Card]) -> List<Card> {
   cards.deck().filter(card => not hand.has(card) and not @plays.any(play => play.card == card))

@@ -31,6 +31,9 @@ pub fn Card.parse(text: Str) -> Card? {
 
 // Every card, by suit and then by rank.
 pub fn deck() -> List<Card> {
+  claim result.size == 48
+  claim every card: Card { result.count_of(card) == 1 }
+
   List.filled_by(Suit.all.size * top_rank, at => {
     Card { suit: Suit.all[at / top_rank], rank: at % top_rank + 1 }
   })

@@ -18,6 +18,20 @@ pub spec fn hands_fit(board: Board, hands: Hands) -> Bool {
   every seat in 0..seat_count { hand_fits(board, seat, hands[seat]) }
 }
 
+pub spec fn times_held(hands: Hands, card: Card) -> Int {
+  hands[0].count_of(card)
+    + hands[1].count_of(card)
+    + hands[2].count_of(card)
+    + hands[3].count_of(card)
+}
+
+// Every card has been played or is in a hand, and none is in two places.
+pub spec fn has_each_card_once(board: Board, hands: Hands) -> Bool {
+  every card: Card {
+    board.played_cards().count_of(card) + times_held(hands, card) == 1
+  }
+}
+
 // All that the player whose turn it is may know.
 pub type View { pub readonly board: Board, pub readonly hand: List<Card> }
   claim hand_fits(@board, @board.turn(), @hand)
@@ -29,6 +43,7 @@ pub type Round { pub readonly board: Board, pub readonly hands: Hands }
 
 pub fn Round.deal(leader: Seat, edit rng: Rng) -> Round {
   claim result.board == Board.new(leader)
+  claim has_each_card_once(result.board, result.hands)
 
   var deck = cards.deck()
   rng.shuffle(edit deck)
