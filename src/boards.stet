@@ -18,6 +18,7 @@ pub type Board {
 }
   claim @trick.cards.size < seat_count
   claim if @tally.is_over() { @trick.cards.is_empty() }
+  claim @plays.size == seat_count * @tally.tricks_played + @trick.cards.size
 
 pub fn Board.new(leader: Seat) -> Board { Board { trick: Trick { leader } } }
 
@@ -39,6 +40,10 @@ pub spec fn Board.played_cards(self) -> [Card] { @plays.map(play => play.card) }
 
 // The cards that the holder of this hand knows to be in the other hands.
 pub fn Board.unseen_cards(self, hand: [Card]) -> List<Card> {
+  claim every card: Card {
+    result.count_of(card) == Int(hand.count_of(card) + @played_cards().count_of(card) == 0)
+  }
+
   cards.deck().filter(card => not hand.has(card) and not @plays.any(play => play.card == card))
 }
 

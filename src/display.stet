@@ -67,7 +67,7 @@ pub fn hand_line(hand: [Card]) -> Text { "Your hand: {cards_by_suit(hand).join("
 
 // What a player with a perfect memory would know about the other hands.
 pub fn unseen_lines(players: Players, view: View) -> Text {
-  unseen = view.board.unseen_cards(view.hand)
+  unseen = view.unseen_cards()
   if unseen.is_empty() { return "The others have no cards left." }
 
   var lines = "The others hold:"

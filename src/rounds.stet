@@ -35,15 +35,32 @@ pub spec fn has_each_card_once(board: Board, hands: Hands) -> Bool {
 // All that the player whose turn it is may know.
 pub type View { pub readonly board: Board, pub readonly hand: List<Card> }
   claim hand_fits(@board, @board.turn(), @hand)
+  claim every card: Card {
+    @board.played_cards().count_of(card) + @hand.count_of(card) <= 1
+  }
 
 pub fn View.legal_cards(self) -> List<Card> { @board.trick.legal_cards(@hand) }
 
+// The unseen cards are the rest of the deck, so there are just enough to fill the other hands.
+pub fn View.unseen_cards(self) -> List<Card> {
+  claim every card: Card {
+    @board.played_cards().count_of(card) + @hand.count_of(card) + result.count_of(card) == 1
+  }
+
+  claim @board.plays.size + @hand.size + result.size == 48
+
+  unseen = @board.unseen_cards(@hand)
+  prove is_permutation(@board.played_cards() + @hand + unseen, cards.deck())
+  proof permutation_size(@board.played_cards() + @hand + unseen, cards.deck())
+  unseen
+}
+
 pub type Round { pub readonly board: Board, pub readonly hands: Hands }
   claim hands_fit(@board, @hands)
+  claim has_each_card_once(@board, @hands)
 
 pub fn Round.deal(leader: Seat, edit rng: Rng) -> Round {
   claim result.board == Board.new(leader)
-  claim has_each_card_once(result.board, result.hands)
 
   var deck = cards.deck()
   rng.shuffle(edit deck)
@@ -60,7 +77,7 @@ fn share(deck: [Card], seat: Seat) -> List<Card> {
 
 // Takes up a round partway through.
 pub fn Round.resume(take board: Board, take hands: Hands) -> Round {
-  proved require hands_fit(board, hands)
+  proved require hands_fit(board, hands) and has_each_card_once(board, hands)
 
   Round { board, hands }
 }

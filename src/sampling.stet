@@ -16,11 +16,12 @@ pub type Sampler {
   unseen: List<Card>,
   deal_counts: Map<Room, Int> = Map(),  // The largest is 36! / 12!^3, which is under 2^52.
 }
+  claim @unseen == @view.unseen_cards()
 
 pub fn Sampler.new(view: View) -> Sampler {
   claim result.view == view
 
-  var sampler = Sampler { view, unseen: view.board.unseen_cards(view.hand) }
+  var sampler = Sampler { view, unseen: view.unseen_cards() }
   sampler.count_deals(room_at_start(view))
   sampler
 }
@@ -82,6 +83,7 @@ fn Sampler.deal_count(self, room: Room) -> Int {
 // Deals are numbered from 0, in order of who takes the first card, then the second, and so on.
 fn Sampler.numbered_deal(self, number: Int) -> Hands {
   claim rounds.hands_fit(@view.board, result) and result[@view.board.turn()] == @view.hand
+  claim rounds.has_each_card_once(@view.board, result)
 
   var hands: Hands = [[], [], [], []], room = room_at_start(@view), to_skip = number
   hands[@view.board.turn()] = @view.hand
@@ -89,6 +91,12 @@ fn Sampler.numbered_deal(self, number: Int) -> Hands {
     invariant every seat in 0..seat_count {
       hands[seat].size + room[seat] == @view.board.hand_size(seat)
         and every card in hands[seat] { not @view.board.has_shown_empty(seat, card.suit) }
+    }
+
+    invariant room.sum() <= @unseen.size
+    invariant every card: Card {
+      rounds.times_held(hands, card)
+        == @view.hand.count_of(card) + @unseen[room.sum()..].count_of(card)
     }
 
     taker = @next_taker(room, edit to_skip)
@@ -101,7 +109,8 @@ fn Sampler.numbered_deal(self, number: Int) -> Hands {
 
 // Who takes the next card. The deals that give it to an earlier seat are taken off `to_skip`.
 fn Sampler.next_taker(self, room: Room, edit to_skip: Int) -> Seat {
-  claim @room_after(room, result) is not none
+  proved require 0 < room.sum() <= @unseen.size
+  claim room[result] > 0 and not @view.board.has_shown_empty(result, @unseen[room.sum() - 1].suit)
 
   for seat in 0..seat_count {
     rest = @room_after(room, seat) else continue
