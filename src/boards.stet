@@ -20,6 +20,14 @@ pub type Board {
   claim if @tally.is_over() { @trick.cards.is_empty() }
   claim @plays.size == seat_count * @tally.tricks_played + @trick.cards.size
 
+  // The trick on the table is the latest plays, which went round the seats from its leader.
+  claim every position, card in @trick.cards {
+    play = @plays[seat_count * @tally.tricks_played + position]
+    play.card == card
+      and play.seat == (@trick.leader + position) % 4
+      and play.led == @trick.cards[0].suit
+  }
+
 pub fn Board.new(leader: Seat) -> Board { Board { trick: Trick { leader } } }
 
 pub fn Board.is_over(self) -> Bool { @tally.is_over() }
@@ -47,25 +55,48 @@ pub fn Board.unseen_cards(self, hand: [Card]) -> List<Card> {
   cards.deck().filter(card => not hand.has(card) and not @plays.any(play => play.card == card))
 }
 
+// Whether `after` is what becomes of `before` when this card is played, and `outcome` reports it.
+pub spec fn is_played(before: Board, after: Board, card: Card, outcome: FinishedTrick?) -> Bool {
+  trick = before.trick
+  seat = (trick.leader + trick.cards.size) % 4
+  led = (trick.cards + [card])[0].suit
+  after.plays == before.plays + [Play { seat, card, led }]
+    and after.tempo == (if card.rank <= 3 { card.rank } else { before.tempo })
+    and if outcome is some(finished) {
+      // The fourth card settles the trick, once, and its winner leads.
+      trick.cards.size == 3
+        and is_won(after.plays[after.plays.size - 4..], finished)
+        and scoring.is_settled(before.tally, after.tally, finished.winner, after.tempo)
+        and scoring.is_reported(before.tally, after.tally, finished.winner, finished.payout)
+        and after.trick == Trick { leader: finished.winner }
+    } else {
+      // No other card moves the beat, the pot or a score.
+      trick.cards.size < 3
+        and after.tally == before.tally
+        and after.trick.leader == trick.leader
+        and after.trick.cards == trick.cards + [card]
+    }
+}
+
+// The winner played the card that's named, and it's the highest of the suit that was led.
+spec fn is_won(plays: [Play], finished: FinishedTrick) -> Bool {
+  plays.any(play => play.seat == finished.winner and play.card == finished.card)
+    and finished.card.suit == plays[0].card.suit
+    and every play in plays {
+      if play.card.suit == finished.card.suit { play.card.rank <= finished.card.rank }
+    }
+}
+
 // Lays down a card for the player whose turn it is. Only a Round can tell whether that's legal.
 pub fn Board.play(edit self, card: Card) -> FinishedTrick? {
   require not @is_over()
-  claim @tempo == if card.rank <= 3 { card.rank } else { old @tempo }
-  claim @plays
-    == old @plays + [Play { seat: old @turn(), card, led: old @trick.led_suit() else card.suit }]
+  claim is_played(old self, self, card, result)
   claim every seat: Seat {
     @hand_size(seat) == (old self).hand_size(seat) - Int(seat == old @turn())
   }
 
-  // The fourth card settles the trick, once, and its winner leads. No other card moves the beat,
-  // the pot or a score.
-  claim (result is not none) == (old @trick.cards.size == 3)
   claim if result is some(finished) {
     finished.winner == Trick { ..old @trick, cards: old @trick.cards + [card] }.winner()
-      and scoring.is_settled(old @tally, @tally, finished.winner, @tempo)
-      and @trick == Trick { leader: finished.winner }
-  } else {
-    @tally == old @tally and @trick == Trick { ..old @trick, cards: old @trick.cards + [card] }
   }
 
   @plays.push(Play { seat: @turn(), card, led: @trick.led_suit() else card.suit })

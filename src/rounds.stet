@@ -1,7 +1,7 @@
 // A round: the board and all four hands. The real round is one of these, and so is each that a
 // computer player imagines, so the same rules bind both.
 import random { Rng }
-import ./boards { Board, FinishedTrick, Play }
+import ./boards { Board, FinishedTrick }
 import ./cards { Card }
 import ./scoring { tricks_per_round }
 import ./tricks { Seat, seat_count }
@@ -97,10 +97,10 @@ pub fn Round.play(edit self, card: Card) -> FinishedTrick? {
   // Every caller has to prove that the card is held, and follows suit if it can.
   proved require @board.trick.allows(@hand(), card)
 
-  // That very card goes from its player's hand to the board, and no other card moves.
-  claim @board.plays
-    == old @board.plays
-      + [Play { seat: old @board.turn(), card, led: old @board.trick.led_suit() else card.suit }]
+  // The card sets the tempo, wins and pays as the rules say, and the result reports just that.
+  claim boards.is_played(old @board, @board, card, result)
+
+  // That very card leaves its player's hand, and no other card moves.
   claim every seat: Seat {
     if seat == old @board.turn() {
       is_permutation(@hands[seat] + [card], (old @hands)[seat])

@@ -55,11 +55,19 @@ pub spec fn is_settled(before: Tally, after: Tally, winner: Seat, tempo: Tempo) 
     and every seat in 0..seat_count { seat == winner or after.scores[seat] == before.scores[seat] }
 }
 
+// Whether this payout names the gong that sounded, and what the winner's score really gained.
+pub spec fn is_reported(before: Tally, after: Tally, winner: Seat, payout: Payout?) -> Bool {
+  is_great = after.tricks_played == 12 or after.beat == 16
+  (payout?.gong == :great) == is_great
+    and (payout?.gong == :small) == (not is_great and after.beat is 4 | 8 | 12)
+    and (payout?.tricks else 0) == after.scores[winner] - before.scores[winner]
+}
+
 // Puts a trick in the pot, moves the beat on, and pays the winner if a gong sounds.
 pub fn Tally.settle(edit self, winner: Seat, tempo: Tempo) -> Payout? {
   require not @is_over()
   claim is_settled(old self, self, winner, tempo)
-  claim (result?.tricks else 0) == @scores[winner] - old @scores[winner]
+  claim is_reported(old self, self, winner, result)
 
   sounded = @coming_gong(tempo)
   @beat = cycle.advance(@beat, tempo)
