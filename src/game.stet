@@ -1,6 +1,8 @@
 // Runs a game, and prints it as it goes.
 import io
 import random { Rng }
+import ./boards
+import ./cards { Card }
 import ./computer { SampleCount }
 import ./display { Players, Scores }
 import ./human
@@ -19,6 +21,13 @@ pub table Level | samples: SampleCount {
 pub data Game { players: Players, level: Level, round_count: RoundCount, seed: u64 }
 
 pub fn Game.play(self) {
+  // The game is judged on what each player collected in its rounds, so no trick is lost there.
+  claim before display.verdict(_, totals) {
+    totals.sum() == 12 * @round_count and every seat in 0..seat_count {
+      totals[seat] == Game.play_round.calls.sum(call => (call.result else [0; 4])[seat])
+    }
+  }
+
   Console.print("Tricks Before the Gong (seed {@seed})")
   if @players.has(:you) { human.welcome() }
 
@@ -38,7 +47,11 @@ pub fn Game.play(self) {
 }
 
 fn Game.play_round(self, take round: Round, edit input: io.Reader, edit rng: Rng) -> Scores {
+  proved require not round.board.is_over()
   claim if succeeds { result.sum() == 12 }
+  claim if succeeds {
+    last Game.play_card(_, after, _) returned _ and result == after.board.tally.scores
+  }
 
   while not round.board.is_over() {
     view = round.view()
@@ -53,11 +66,30 @@ fn Game.play_round(self, take round: Round, edit input: io.Reader, edit rng: Rng
       computer.choose_card(view, @level.samples, edit rng)
     }
 
-    Console.print(display.play_line(player, card, view.board))
-    if round.play(card) is some(finished) {
-      Console.print(display.outcome_line(@players, finished, round.board.tally.pot))
-    }
+    @play_card(edit round, card)
   }
 
   round.board.tally.scores
+}
+
+fn Game.play_card(self, edit round: Round, card: Card) {
+  proved require round.board.trick.allows(round.hand(), card)
+
+  // The card is announced under its player's name.
+  claim Console.print(
+    display.play_line(@players[old round.board.turn()], card, old round.board)
+  ) called
+
+  // That card is played, and a finished trick is announced just as it was scored.
+  claim last Round.play(_, _) returned outcome
+    and boards.is_played(old round.board, round.board, card, outcome)
+    and Console.print.calls.size == (if outcome is none { 1 } else { 2 })
+    and if outcome is some(finished) {
+      Console.print(display.outcome_line(@players, finished, round.board.tally.pot)) called
+    }
+
+  Console.print(display.play_line(@players[round.board.turn()], card, round.board))
+  if round.play(card) is some(finished) {
+    Console.print(display.outcome_line(@players, finished, round.board.tally.pot))
+  }
 }
