@@ -21,6 +21,23 @@ pub table Level | samples: SampleCount {
 pub data Game { players: Players, level: Level, round_count: RoundCount, seed: u64 }
 
 pub fn Game.play(self) {
+  // The deals depend on the seed alone: the dealer starts from it, and does nothing but deal.
+  claim before Round.deal(_, dealer) {
+    if Round.deal called {
+      last Round.deal(_, left) returned _ and dealer == left
+    } else {
+      dealer == random.stream(@seed, 0)
+    }
+  }
+
+  // Each round that's played is a new deal, whose opening lead has moved on one seat.
+  claim before Game.play_round(_, round, _, _) {
+    last Round.deal(_, _) returned dealt
+      and round == dealt
+      and Round.deal.calls.size == Game.play_round.calls.size + 1
+      and round.board.turn() == Game.play_round.calls.size % 4
+  }
+
   // The game is judged on what each player collected in its rounds, so no trick is lost there.
   claim before display.verdict(_, totals) {
     totals.sum() == 12 * @round_count and every seat in 0..seat_count {
@@ -35,6 +52,8 @@ pub fn Game.play(self) {
   var dealer = random.stream(@seed, 0), rng = random.stream(@seed, 1)
   var totals: Scores = [0; seat_count], input = io.stdin()
   for index in 0..@round_count {
+    invariant Round.deal.calls.size == index and Game.play_round.calls.size == index
+
     Console.print("\n=== Round {index + 1} of {@round_count} ===")
     scores = @play_round(Round.deal(index % seat_count, edit dealer), edit input, edit rng)
     for seat, score in scores { totals[seat] += score }

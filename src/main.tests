@@ -3,13 +3,16 @@ import server/scenarios { run_command }
 import ./cards
 import ./referee
 
+const computers: List<Str> = ["Ketut", "Sari", "Wayan", "Dewi"]
+const with_you: List<Str> = ["You", "Sari", "Wayan", "Dewi"]
+
 fn with_game(scene: fn()) { scenarios.run(main, autostart: false, scene) }
 
 test "four computer players keep to the rules" (seed: u64) with scenarios {
   with_game(() => {
     run = run_command("--watch --level easy --rounds 2 --seed {seed}")
     expect run.exit_code == 0 and run.stderr == ""
-    referee.check_game(run.stdout, ["Ketut", "Sari", "Wayan", "Dewi"], 2)
+    referee.check_game(run.stdout, computers, 2)
   })
 }
 
@@ -31,7 +34,31 @@ test "a person who tries every card can only play legal ones" (seed: u64) with s
   with_game(() => {
     run = run_command("--level easy --rounds 2 --seed {seed}", input: every_card(24))
     expect run.exit_code == 0 and run.stderr == ""
-    referee.check_game(run.stdout, ["You", "Sari", "Wayan", "Dewi"], 2)
+    referee.check_game(run.stdout, with_you, 2)
+  })
+}
+
+test "a seed gives the same deals however they're played" (seed: u64) with scenarios {
+  with_game(() => {
+    options = "--level easy --rounds 2 --seed {seed}"
+    watched = run_command("--watch {options}").stdout
+    low_first = run_command(options, input: every_card(24)).stdout
+    high_first = run_command(options, input: every_card(24).lines().reversed().join("\n")).stdout
+    expect low_first != high_first
+
+    deals = referee.deals_in(watched, computers)
+    expect deals.size == 2 and deals[0] != deals[1]
+    expect referee.deals_in(low_first, with_you) == deals
+    expect referee.deals_in(high_first, with_you) == deals
+  })
+}
+
+test "a game with no seed prints a fresh one, which deals other cards" with scenarios {
+  with_game(() => {
+    first = run_command("--watch --level easy --rounds 1").stdout
+    second = run_command("--watch --level easy --rounds 1").stdout
+    expect first.lines()[0] != second.lines()[0]
+    expect referee.deals_in(first, computers) != referee.deals_in(second, computers)
   })
 }
 

@@ -29,6 +29,17 @@ fn listed(names: [Str], scores: Map<Text, Int>) -> Text {
   names.map(name => "{name} {scores.get(name) else 0}").join(", ")
 }
 
+// The hands that a game dealt, round by round, as they came to light in play.
+pub fn deals_in(output: Str, names: [Str]) -> List<List<Set<(u8, Int)>>> {
+  output.split_text("=== Round ").list()[1..].map(round => {
+    names.map(name => {
+      Set.of(
+        plays_in(round).filter(play => play.player == name).map(play => (play.suit, play.rank))
+      )
+    })
+  })
+}
+
 fn check_cards(plays: [Played]) {
   expect plays.size == 48 and Set.of(plays.map(play => (play.suit, play.rank))).size == 48
   for at, play in plays {

@@ -59,7 +59,7 @@ pub type Round { pub readonly board: Board, pub readonly hands: Hands }
   claim hands_fit(@board, @hands)
   claim has_each_card_once(@board, @hands)
 
-pub fn Round.deal(leader: Seat, edit rng: Rng) -> Round {
+pub fn Round.deal(leader: Seat, edit rng: Rng) -> Round uses nothing {
   claim result.board == Board.new(leader)
 
   var deck = cards.deck()
