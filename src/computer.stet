@@ -16,12 +16,23 @@ pub fn choose_card(view: View, samples: SampleCount, edit rng: Rng) -> Card uses
   require not view.board.is_over()
   claim view.board.trick.allows(view.hand, result)
 
+  // No card has a better forecast than the one that's chosen.
+  claim any forecasts(seen, imagined, _) returned found {
+    seen == view and imagined == samples and any chosen in found {
+      chosen.card == result and every other in found { not (other.tricks > chosen.tricks) }
+    }
+  }
+
   best = forecasts(view, samples, edit rng).max_by(forecast => forecast.tricks)
   best?.card else panic("a player has a legal card until the round is over")
 }
 
 pub fn forecasts(view: View, samples: SampleCount, edit rng: Rng) -> List<Forecast> uses nothing {
   claim every forecast in result { view.board.trick.allows(view.hand, forecast.card) }
+
+  // Every legal card is weighed, in as many deals as were asked for.
+  claim result.map(forecast => forecast.card) == view.legal_cards()
+  claim Sampler.sample.calls.size == samples
 
   // Every card is tried in the same deals, so that a lucky deal favors none of them.
   sampler = Sampler.new(view)

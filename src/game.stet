@@ -72,6 +72,9 @@ fn Game.play_round(self, take round: Round, edit input: io.Reader, edit rng: Rng
     last Game.play_card(_, after, _) returned _ and result == after.board.tally.scores
   }
 
+  // A computer player imagines as many deals as its level says.
+  claim before computer.choose_card(_, samples, _) { samples == @level.samples }
+
   while not round.board.is_over() {
     view = round.view()
     if view.board.trick.cards.is_empty() {

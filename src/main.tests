@@ -62,6 +62,20 @@ test "a game with no seed prints a fresh one, which deals other cards" with scen
   })
 }
 
+fn watched_at(level: Str) -> Text { run_command("--watch --rounds 1 --seed 1 {level}").stdout }
+
+test "each level plays the same deal its own way, and normal is the default" with scenarios {
+  with_game(() => {
+    games = ["easy", "normal", "hard"].map(level => watched_at("--level {level}"))
+    expect Set.of(games).size == 3
+    expect watched_at("") == games[1]
+    for game in games {
+      referee.check_game(game, computers, 1)
+      expect referee.deals_in(game, computers) == referee.deals_in(games[0], computers)
+    }
+  })
+}
+
 // Seed 7 deals you B7 B11 B12 G8 G10 G12 R1 R8 R9 R12 S1 S4.
 fn output_for(input: Str) -> Text {
   run = run_command("--rounds 1 --seed 7", input: input)
