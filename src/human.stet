@@ -60,6 +60,17 @@ fn hint(view: View) -> Text {
 pub fn choose_card(players: Players, view: View, edit input: io.Reader) -> Card {
   claim if succeeds { view.board.trick.allows(view.hand, result) }
 
+  // The card is the one that was typed last.
+  claim if succeeds {
+    last parse_command(_) returned some(:play(typed)) and typed == result
+  }
+
+  // Nothing is refused that the rules allow.
+  claim before Console.print(_) {
+    not (last parse_command(_) returned some(:play(typed))
+      and view.board.trick.allows(view.hand, typed))
+  }
+
   Console.print(display.hand_line(view.hand))
   Console.print(display.stakes_line(view.board))
   loop {

@@ -91,6 +91,12 @@ pub fn Round.view(self) -> View {
   View { board: @board, hand: @hand() }
 }
 
+// However the other cards are shared out, a player sees just the same.
+pub proof fn view_hides_other_hands(a: Round, b: Round) {
+  require a.board == b.board, a.hands[a.board.turn()] == b.hands[b.board.turn()]
+  claim identical(a.view(), b.view())
+}
+
 pub fn Round.legal_cards(self) -> List<Card> { @board.trick.legal_cards(@hand()) }
 
 pub fn Round.play(edit self, card: Card) -> FinishedTrick? {
