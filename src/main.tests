@@ -16,6 +16,13 @@ test "four computer players keep to the rules" (seed: u64) with scenarios {
   })
 }
 
+test "a game has four rounds, and the opening lead goes all the way round" with scenarios {
+  with_game(() => {
+    referee.check_game(run_command("--watch --level easy --seed 1").stdout, computers, 4)
+    referee.check_game(run_command("--watch --level easy --seed 1 --rounds 6").stdout, computers, 6)
+  })
+}
+
 test "a wrong option is refused before any card is dealt" with scenarios {
   arguments = each("--rounds 0", "--level expert", "--seed x")
   with_game(() => {

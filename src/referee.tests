@@ -3,6 +3,47 @@
 
 data Played { player: Text, suit: u8, rank: Int }
 
+fn Played.card(self) -> Text { "{Char(@suit)}{@rank}" }
+
+// The lines that are still to be checked.
+data Transcript { lines: List<Text>, at: Size = 0 }
+
+fn Transcript.next_is(edit self, line: Str) {
+  expect @lines.get(@at) == line
+  @at += 1
+}
+
+// Where a round has got to. The beats are counted from its start, and don't wrap round.
+data Music { tricks_played: Int = 0, beats: Int = 0, tempo: Int = 2, pot: Int = 0 }
+
+// Where the trick that's being played lands, at the present tempo.
+fn Music.landing(self) -> Int {
+  for step in 1..@tempo {
+    if (@beats + step) % 4 == 0 { return @beats + step }
+  }
+
+  @beats + @tempo
+}
+
+fn Music.sounds_great_gong(self) -> Bool { @landing() % 16 == 0 or @tricks_played == 11 }
+
+fn Music.prize(self) -> Int {
+  pot = @pot + 1
+  if @sounds_great_gong() { pot } else if @landing() % 4 == 0 { pot - pot / 2 } else { 0 }
+}
+
+fn Music.drawing(self) -> Text {
+  plain = " . . . o . . . o . . . o . . . O "
+  mark = 2 * ((@beats + 15) % 16) + 1
+  "{plain[..mark - 1]}[{plain[mark..mark + 1]}]{plain[mark + 2..]}"
+}
+
+fn does(player: Str, verb: Str) -> Text {
+  "{player} {verb}{if player == "You" { "" } else { "s" }}"
+}
+
+fn counted(count: Int, noun: Str) -> Text { "{count} {noun}{if count == 1 { "" } else { "s" }}" }
+
 fn number(word: Str) -> Int {
   word.trim_chars(ascii_set(".,")).to_int() else panic("not a number")
 }
@@ -12,17 +53,6 @@ fn plays_in(text: Str) -> List<Played> {
     [player, "play" | "plays", card, ..] = line.words().list() else return none
     some(Played { player, suit: card[0], rank: number(card[1..]) })
   })
-}
-
-// What the trick's lines say was collected, and by whom.
-fn collections_in(text: Str) -> List<(Text, Int)> {
-  words = text.words().list()
-  var found = List<(Text, Int)>()
-  for at, word in words {
-    if word is "collect" | "collects" { found.push((words[at - 1], number(words[at + 1]))) }
-  }
-
-  found
 }
 
 fn listed(names: [Str], scores: Map<Text, Int>) -> Text {
@@ -49,61 +79,107 @@ fn check_cards(plays: [Played]) {
   }
 }
 
-// Returns the round's scores.
-fn check_round(text: Str, names: [Str], first_leader: Int) -> Map<Text, Int> {
-  check_cards(plays_in(text))
+fn play_line(play: Played, tempo: Int) -> Text {
+  drum = if play.rank > 3 {
+    ""
+  } else if play.rank > tempo {
+    " Tak-tak! The tempo quickens to {play.rank}."
+  } else if play.rank < tempo {
+    " Dhung... The tempo slows to {play.rank}."
+  } else {
+    " The drum holds the tempo at {play.rank}."
+  }
 
-  var scores = Map<Text, Int>(), leader = first_leader, tempo = 2, beats = 0, pot = 0
-  for index, trick in text.split_text("\nTrick ").list()[1..] {
-    expect trick.starts_with("{index + 1} of 12   ({listed(names, scores)})")
-    expect trick.contains("tempo {tempo}, pot {pot}\n")
+  "  {does(play.player, "play")} {play.card()}.{drum}"
+}
 
-    plays = plays_in(trick)
+fn winner_line(best: Played, music: Music) -> Text {
+  collects = "{does(best.player, "collect")} {counted(music.prize(), "trick")}"
+  left = music.pot + 1 - music.prize()
+  payment = if music.sounds_great_gong() {
+    "((( GONG ))) {collects}, the whole pot."
+  } else if music.prize() > 0 {
+    "(gong) {collects}, leaving {left} in the pot."
+  } else {
+    "No gong, so the pot grows to {left}."
+  }
+
+  "  {does(best.player, "win")} with {best.card()}. {payment}"
+}
+
+// Passes over what you're told before your card.
+fn check_your_turn(edit transcript: Transcript) {
+  while not transcript.lines[transcript.at].starts_with("  You play") { transcript.at += 1 }
+}
+
+// Checks the lines of a round in which these cards were played, and returns its scores.
+fn check_round(
+  edit transcript: Transcript,
+  plays: [Played],
+  names: [Str],
+  first_leader: Int,
+) -> Map<Text, Int> {
+  check_cards(plays)
+
+  var scores = Map<Text, Int>(), leader = first_leader, music = Music {}
+  for index in 0..12 {
+    transcript.next_is("")
+    transcript.next_is("Trick {index + 1} of 12   ({listed(names, scores)})")
+    transcript.next_is(" {music.drawing()}  tempo {music.tempo}, pot {music.pot}")
+
+    trick = plays[4 * index..4 * index + 4]
     var best = 0
-    for at, play in plays {
+    for at, play in trick {
       expect play.player == names[(leader + at) % 4]
-      if play.suit == plays[0].suit and play.rank > plays[best].rank { best = at }
-      if play.rank <= 3 { tempo = play.rank }
+      if play.player == "You" { check_your_turn(edit transcript) }
+      transcript.next_is(play_line(play, music.tempo))
+      if play.suit == trick[0].suit and play.rank > trick[best].rank { best = at }
+      if play.rank <= 3 { music.tempo = play.rank }
     }
 
-    for _ in 0..tempo {
-      beats += 1
-      if beats % 4 == 0 { break }
-    }
-
-    pot += 1
-    is_great = beats % 16 == 0 or index == 11
-    paid = if is_great { pot } else if beats % 4 == 0 { pot - pot / 2 } else { 0 }
-    expect trick.contains("((( GONG )))") == is_great
-    if paid == 0 {
-      expect collections_in(trick).is_empty()
-    } else {
-      expect collections_in(trick) == [(plays[best].player, paid)]
-    }
-
-    pot -= paid
-    scores.get_or_insert(plays[best].player, 0) += paid
+    transcript.next_is(winner_line(trick[best], music))
+    scores.get_or_insert(trick[best].player, 0) += music.prize()
     leader = (leader + best) % 4
+    music = Music {
+      tricks_played: index + 1,
+      beats: music.landing(),
+      tempo: music.tempo,
+      pot: music.pot + 1 - music.prize(),
+    }
   }
 
   scores
 }
 
-pub fn check_game(output: Str, names: [Str], round_count: Int) {
-  rounds = output.split_text("=== Round ").list()
-  expect rounds.size == round_count + 1
+fn verdict(names: [Str], totals: Map<Text, Int>) -> Text {
+  most = totals.values().max() else panic("nobody won a trick")
+  winners = names.filter(name => totals.get(name) == most)
+  if winners.size == 1 {
+    return "{does(winners[0], "win")} the game with {most} tricks."
+  }
 
-  var totals = Map<Text, Int>()
-  for index, round in rounds[1..] {
-    scores = check_round(round, names, index % 4)
+  "{winners.join(" and ")} share the game, with {most} tricks each."
+}
+
+// Checks every line from the first round's heading on.
+pub fn check_game(output: Str, names: [Str], round_count: Int) {
+  plays = plays_in(output)
+  expect plays.size == 48 * round_count
+
+  lines = output.lines().map(line => "{line}")
+  start = lines.find_where(line => line.starts_with("===")) else panic("no round was played")
+  var transcript = Transcript { lines, at: start }, totals = Map<Text, Int>()
+  for index in 0..round_count {
+    transcript.next_is("=== Round {index + 1} of {round_count} ===")
+    scores = check_round(edit transcript, plays[48 * index..48 * index + 48], names, index % 4)
     for name, score in scores { totals.get_or_insert(name, 0) += score }
-    expect round.contains("This round: {listed(names, scores)}\n")
-    expect round.contains("In all:     {listed(names, totals)}\n")
+    transcript.next_is("")
+    transcript.next_is("This round: {listed(names, scores)}")
+    transcript.next_is("In all:     {listed(names, totals)}")
+    transcript.next_is("")
   }
 
   expect totals.values().sum() == 12 * round_count
-  verdict = output.lines().last() else panic("the game printed nothing")
-  for name in names {
-    expect verdict.contains(name) == (totals.get(name) == totals.values().max())
-  }
+  transcript.next_is(verdict(names, totals))
+  expect transcript.at == transcript.lines.size
 }
