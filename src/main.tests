@@ -41,7 +41,17 @@ test "a person who tries every card can only play legal ones" (seed: u64) with s
   with_game(() => {
     run = run_command("--level easy --rounds 2 --seed {seed}", input: every_card(24))
     expect run.exit_code == 0 and run.stderr == ""
-    referee.check_game(run.stdout, with_you, 2)
+    referee.check_game(run.stdout, with_you, 2, every_card(24))
+  })
+}
+
+test "a person who asks what's unseen is told just what the play has shown" (seed: u64)
+    with scenarios {
+  input = every_card(12).lines().reversed().map(card => "unseen\n{card}\n").join("")
+  with_game(() => {
+    run = run_command("--level easy --rounds 1 --seed {seed}", input: input)
+    expect run.exit_code == 0 and run.stderr == ""
+    referee.check_game(run.stdout, with_you, 1, input)
   })
 }
 

@@ -1,12 +1,19 @@
 // A referee who knows only the written rules and what a game printed. It calls none of the game's
 // code.
 
+const suits: List<Str> = ["Bonang", "Gambang", "Rebab", "Saron"]
+
 data Played { player: Text, suit: u8, rank: Int }
 
 fn Played.card(self) -> Text { "{Char(@suit)}{@rank}" }
 
-// The lines that are still to be checked.
-data Transcript { lines: List<Text>, at: Size = 0 }
+// What a game printed and what was typed, and how far the referee has read each.
+data Transcript { lines: List<Text>, at: Size = 0, typed: List<Text>, typed_at: Size = 0 }
+
+fn Transcript.next_typed(edit self) -> Text {
+  @typed_at += 1
+  @typed[@typed_at - 1]
+}
 
 fn Transcript.next_is(edit self, line: Str) {
   expect @lines.get(@at) == line
@@ -107,9 +114,87 @@ fn winner_line(best: Played, music: Music) -> Text {
   "  {does(best.player, "win")} with {best.card()}. {payment}"
 }
 
-// Passes over what you're told before your card.
-fn check_your_turn(edit transcript: Transcript) {
-  while not transcript.lines[transcript.at].starts_with("  You play") { transcript.at += 1 }
+fn stakes_line(music: Music) -> Text {
+  start = if music.tricks_played == 11 {
+    "The last trick"
+  } else {
+    "At tempo {music.tempo}, this trick"
+  }
+
+  prize = counted(music.prize(), "trick")
+  if music.sounds_great_gong() { return "{start} sounds the GREAT GONG, for {prize}." }
+  if music.prize() > 0 { return "{start} sounds a small gong, for {prize}." }
+  "{start} stops {counted(4 - music.landing() % 4, "beat")} short of a gong."
+}
+
+// One text for each suit that these cards have, lowest first, with the drums starred.
+fn by_suit(cards: [Played]) -> List<Text> {
+  groups = suits.map(suit => {
+    ranked = cards.filter(play => play.suit == suit[0]).sorted_by(play => play.rank)
+    ranked.map(play => play.card() + if play.rank <= 3 { "*" } else { "" }).join(" ")
+  })
+
+  groups.filter(group => group != "")
+}
+
+// Checks the reply to `unseen`, when `now` of the round's cards have been played.
+fn check_unseen(edit transcript: Transcript, plays: [Played], now: Size, names: [Str]) {
+  hidden = plays[now..].filter(play => play.player != "You")
+  if hidden.is_empty() { return transcript.next_is("The others have no cards left.") }
+
+  transcript.next_is("The others hold:")
+  for group in by_suit(hidden) { transcript.next_is("  {group}") }
+  for name in names[1..] {
+    var missed = Set<u8>()
+    for at, play in plays[..now] {
+      led = plays[at - at % 4].suit
+      if play.player == name and play.suit != led { missed.add(led) }
+    }
+
+    empty = suits.filter(suit => missed.has(suit[0]))
+    if not empty.is_empty() { transcript.next_is("{name} has no {empty.join(" or ")}.") }
+  }
+}
+
+// Checks all that you're told before `plays[now]`, and that it's the first legal card you typed.
+// Your hand is the cards that you go on to play.
+fn check_your_turn(
+  edit transcript: Transcript,
+  plays: [Played],
+  now: Size,
+  names: [Str],
+  music: Music,
+) {
+  hand = plays[now..].filter(play => play.player == "You")
+  transcript.next_is("Your hand: {by_suit(hand).join(" | ")}")
+  transcript.next_is(stakes_line(music))
+
+  led = suits.first_where(suit => suit[0] == plays[now - now % 4].suit) else panic("no such suit")
+  following = hand.filter(play => play.suit == led[0])
+  (prompt, legal) = if now % 4 == 0 {
+    ("Lead any card.", hand)
+  } else if following.is_empty() {
+    ("You have no {led}, so play any card.", hand)
+  } else {
+    ("Follow {led}: {by_suit(following)[0]}", following)
+  }
+
+  loop {
+    transcript.next_is("Your turn. {prompt}")
+    typed = transcript.next_typed()
+    if legal.any(play => play.card() == typed) {
+      expect plays[now].card() == typed
+      return
+    }
+
+    if typed == "unseen" {
+      check_unseen(edit transcript, plays, now, names)
+    } else if hand.any(play => play.card() == typed) {
+      transcript.next_is("You must follow suit when you can.")
+    } else {
+      transcript.next_is("You don't hold {typed}.")
+    }
+  }
 }
 
 // Checks the lines of a round in which these cards were played, and returns its scores.
@@ -131,7 +216,10 @@ fn check_round(
     var best = 0
     for at, play in trick {
       expect play.player == names[(leader + at) % 4]
-      if play.player == "You" { check_your_turn(edit transcript) }
+      if play.player == "You" {
+        check_your_turn(edit transcript, plays, 4 * index + at, names, music)
+      }
+
       transcript.next_is(play_line(play, music.tempo))
       if play.suit == trick[0].suit and play.rank > trick[best].rank { best = at }
       if play.rank <= 3 { music.tempo = play.rank }
@@ -161,14 +249,16 @@ fn verdict(names: [Str], totals: Map<Text, Int>) -> Text {
   "{winners.join(" and ")} share the game, with {most} tricks each."
 }
 
-// Checks every line from the first round's heading on.
-pub fn check_game(output: Str, names: [Str], round_count: Int) {
+// Checks every line from the first round's heading on. Each line of the input is a card or
+// `unseen`.
+pub fn check_game(output: Str, names: [Str], round_count: Int, input: Str = "") {
   plays = plays_in(output)
   expect plays.size == 48 * round_count
 
   lines = output.lines().map(line => "{line}")
   start = lines.find_where(line => line.starts_with("===")) else panic("no round was played")
-  var transcript = Transcript { lines, at: start }, totals = Map<Text, Int>()
+  typed = input.lines().map(line => "{line}")
+  var transcript = Transcript { lines, at: start, typed }, totals = Map<Text, Int>()
   for index in 0..round_count {
     transcript.next_is("=== Round {index + 1} of {round_count} ===")
     scores = check_round(edit transcript, plays[48 * index..48 * index + 48], names, index % 4)
