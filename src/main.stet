@@ -17,6 +17,18 @@ Options is cli.Cli { level as "--level" }
 const fresh_seed_count = 1_000_000_000
 
 fn main() -> u8 {
+  // The game that's played is the one that the options ask for.
+  claim before Game.play(chosen) {
+    any cli.read<Options>(_, _, _, _, _) returned options {
+      chosen.level == options.level
+        and chosen.round_count == options.rounds
+        and (options.seed is none or options.seed == chosen.seed)
+        and every seat, player in chosen.players {
+          (player is :you) == (seat == 0 and not options.watch)
+        }
+    }
+  }
+
   options = cli.read<Options>("gong") catch e { return cli.report(e) }
   chosen = Game {
     players: [if options.watch { :ketut } else { :you }, :sari, :wayan, :dewi],
