@@ -22,3 +22,15 @@ test "nobody plays a suit after failing to follow it" (seed: Int) {
     expect not plays[at..].any(later => later.seat == play.seat and later.card.suit == play.led)
   }
 }
+
+test "each card is dealt to each seat about as often" {
+  var rng = random.new(1), dealt = Map<(Card, Int), Int>()
+  for _ in 0..2000 {
+    for seat, hand in Round.deal(0, edit rng).hands {
+      for card in hand { dealt.increment((card, seat)) }
+    }
+  }
+
+  expect dealt.size == 48 * 4
+  for _, count in dealt { expect 420 < count < 580 }  // That's four standard deviations.
+}

@@ -81,3 +81,17 @@ test "samples are spread evenly over the possible deals" {
   expect draws.size == deal_count
   for _, count in draws { expect 320 < count < 480 }  // That's four standard deviations.
 }
+
+test "when there are too many deals to list, each hidden card still goes to each hand as often" {
+  var rng = random.new(1), draws = Map<(Card, Int), Int>()
+  sampler = Sampler.new(random_round(0, edit rng).view())
+  for _ in 0..1800 {
+    for seat, hand in sampler.sample(edit rng).hands {
+      if seat == sampler.view.board.turn() { continue }
+      for card in hand { draws.increment((card, seat)) }
+    }
+  }
+
+  expect draws.size == 36 * 3
+  for _, count in draws { expect 520 < count < 680 }  // That's four standard deviations.
+}
