@@ -48,6 +48,15 @@ test "a trick's outcome says where the pot went" {
     == "Sari wins with S12. (gong) Sari collects 2 tricks, leaving 1 in the pot."
 }
 
+test "a hint gives each card's forecast, best first" {
+  forecasts = [
+    Forecast { card: card_named("S2"), tricks: 0.0 },
+    Forecast { card: card_named("S12"), tricks: 10.04 },
+    Forecast { card: card_named("S4"), tricks: 2.56 },
+  ]
+  expect hint_lines(forecasts).lines()[1..] == ["  S12  10.0", "  S4   2.6", "  S2*  0.0"]
+}
+
 test "the most tricks win, and a tie is shared" {
   expect verdict(players, [1, 2, 9, 0]) == "Wayan wins the game with 9 tricks."
   expect verdict(players, [5, 2, 0, 5]) == "You and Dewi share the game, with 5 tricks each."

@@ -12,6 +12,7 @@ test "four computer players keep to the rules" (seed: u64) with scenarios {
   with_game(() => {
     run = run_command("--watch --level easy --rounds 2 --seed {seed}")
     expect run.exit_code == 0 and run.stderr == ""
+    expect run.stdout.starts_with("Tricks Before the Gong (seed {seed})\n\n=== Round 1")
     referee.check_game(run.stdout, computers, 2)
   })
 }
@@ -120,7 +121,7 @@ test "quitting, or the end of the input, ends the game at once" with scenarios {
 test "the rules and the commands are shown again on request" with scenarios {
   with_game(() => {
     expect output_for("rules\n").count("Collect the most tricks") == 2
-    expect output_for("help\n").count("Type a card") == 2
+    for line in ["help\n", "?\n", "\n"] { expect output_for(line).count("Type a card") == 2 }
   })
 }
 
