@@ -17,20 +17,12 @@ const ten_tricks = """
   S11 S3 S9 S10
   """
 
-// Seat 3 is the last to play to the eleventh trick.
-fn endgame(trick: Str, hidden: [Str], hand: Str) -> View {
-  hands = [
-    cards_named(hidden[0]),
-    cards_named(hidden[1]),
-    cards_named(hidden[2]),
-    cards_named(hand),
-  ]
-  Round.resume(board_after("{ten_tricks} {trick}"), hands).view()
-}
-
 test "it lets a trick go, to keep its high card for the great gong" {
   var rng = random.new(1)
-  view = endgame("S5 S6 S7", ["S1", "S2", "S8"], "S12 S4")
+  hands = [cards_named("S1"), cards_named("S2"), cards_named("S8"), cards_named("S12 S4")]
+
+  // Seat 3 is the last to play to the eleventh trick.
+  view = Round.resume(board_after("{ten_tricks} S5 S6 S7"), hands).view()
   expect forecasts(view, 10, edit rng) == [
     Forecast { card: card_named("S12"), tricks: 0.0 },
     Forecast { card: card_named("S4"), tricks: 3.0 },
