@@ -51,7 +51,6 @@ pub fn View.unseen_cards(self) -> List<Card> {
 
   unseen = @board.unseen_cards(@hand)
   prove is_permutation(@board.played_cards() + @hand + unseen, cards.deck())
-  proof permutation_size(@board.played_cards() + @hand + unseen, cards.deck())
   unseen
 }
 
