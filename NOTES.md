@@ -17,6 +17,7 @@ SPEC.md is a short brief. Where it could be read two ways, this is how it was re
 5. The last trick clears the pot.
 6. A computer player never imagines a card in the hand of someone who has shown that suit to be empty.
 7. A computer player never sees another player's hand.
+8. In a round, real or imagined, each of the 48 cards is in exactly one hand or has been played once.
 
 ## Other rules
 - Each round starts on the great gong's beat, at tempo 2, with an empty pot.

@@ -37,22 +37,39 @@ depending on the level. It plays each one out by a rule of thumb, and picks the 
 `hint` does the same for you.
 
 ## What's proved
-- Every player, you included, plays only cards that they hold, and follows suit when they can. The
-  rule that judges a card allows every other play.
-- The highest card of the suit that was led wins.
+In every round, whether it's real or one that a computer player imagines:
+- Each of the 48 cards is in exactly one hand, or has been played once.
+- Every player plays only cards that they hold, and follows suit when they can. The rule that judges
+  a card allows every other play.
+- The highest card of the suit that was led wins, and its player leads next.
 - Every trick is paid exactly once: only at a gong, in the amount above, to the winner of the trick
   that sounded it.
 - A drum sets the tempo, and a trick moves on by that many beats unless a gong stops it. No gong is
   ever skipped.
 - The last trick clears the pot, so a round's scores add up to 12.
-- Every sampled hand is the right size, and has no card of a suit that its player has failed to follow.
+- Every hand is the right size, and has no card of a suit that its player has failed to follow.
 
-A computer player's argument holds just the board and its own hand, so it can't see another.
+In a game:
+- The deals depend on the seed alone, however they're played. The opening lead moves on each round.
+- Once your line has been read as a legal card, it isn't refused.
+- Each card is announced under its player's name. Each trick is announced with the winner, the card,
+  the gong and the payout that were scored. That covers the values, and their wording is only tested.
+- The totals that the game is judged on are the sums of its rounds' scores. Picking the winner from
+  them is only tested.
+- `--level` sets how many deals a computer player imagines. It has a forecast for every legal card,
+  and picks one with the best. The forecasts' numbers are only tested.
+- What a player is given to choose a card from is the same however the other hands are shared out.
+  A computer player gets just that, its level and some random numbers, and can read no input or file.
 
 ## What's only tested
-- That the printed game matches the one that's played, and the totals and the winner over several
-  rounds. A separate referee replays whole games from their output.
-- Reading what you type.
-- That a deal or a sample has each card once, and that every possible deal is as likely to be sampled.
-- That the computer plays well, and saves a high card for a gong.
-- That the program never crashes. It checks as it runs that a sample can be finished.
+- What's printed. A separate referee replays whole games, and checks each line from the first round's
+  heading on: the cycle, your hand, the stakes, the prompts, why a card is refused, `unseen`, each card,
+  each trick's winner, the scores and the verdict. Hints and help are checked by examples.
+- Reading what you type, and the exit codes.
+- That a round starts on the great gong's beat at tempo 2.
+- That the same seed, level and cards from you give the same game, with or without hints.
+- That the shuffle favors no seat, and that every possible deal is as likely to be sampled.
+- That the computer plays well, saves a high card for a gong, and plays better at normal than at easy.
+  Hard is only tested to play differently.
+- That the program never crashes or hangs. The proofs don't say that a sample can always be finished,
+  which is checked as it runs.

@@ -75,7 +75,7 @@ fn Game.play_round(self, take round: Round, edit input: io.Reader, edit rng: Rng
   // A computer player imagines as many deals as its level says.
   claim before computer.choose_card(_, samples, _) { samples == @level.samples }
 
-  // You're only shown your own hand, and the computer is never given it.
+  // You're only asked to choose from your own hand, and no computer player is given it.
   claim before human.choose_card(_, view, _) { @players[view.board.turn()] is :you }
   claim before computer.choose_card(view, _, _) { @players[view.board.turn()] is not :you }
 
