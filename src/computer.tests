@@ -49,3 +49,38 @@ test "it takes far more than its share from players who choose at random" {
 
   expect total > 270  // An even share is 180.
 }
+
+// The card that the rule of thumb likes best.
+fn preferred(played: Str, legal: Str) -> Text {
+  board = board_after(played)
+  "{cards_named(legal).max_by(card => appeal(board, card)) else panic("no card")}"
+}
+
+test "the rule of thumb spends a high card on a gong, and otherwise plays low" {
+  expect preferred("", "S4 S8 S12") == "S4"
+  expect preferred("S5", "S4 S8 S12") == "S4"
+
+  // The second trick lands on a small gong.
+  expect preferred("G9 G8 G7 G6", "S4 S8 S12") == "S12"
+  expect preferred("G9 G8 G7 G6  S5", "S1 S4 S12") == "S12"
+}
+
+test "the rule of thumb stalls a gong that it can't win, or else gives up its lowest card" {
+  expect preferred("G9 G8 G7 G6  S12", "S1 S4 S11") == "S1"
+  expect preferred("G9 G8 G7 G6  S12", "S4 S11") == "S4"
+  expect preferred("G9 G8 G7 G6  S5", "R4 R12") == "R4"
+
+  // From beat 1, the 3 would bring the gong on for the player of the 12.
+  expect preferred("G9 G8 G7 G1  S12", "S3 S4") == "S4"
+}
+
+test "an imagined player mostly keeps to the rule of thumb, but may play any legal card" {
+  var rng = random.new(1), chosen = Map<Card, Int>()
+  legal = cards_named("S4 S8 S12")
+  for _ in 0..1200 {
+    chosen.increment(quick_card(board_after("G9 G8 G7 G6"), legal, edit rng))
+  }
+
+  expect chosen.size == 3
+  expect 900 < (chosen.get(card_named("S12")) else 0) < 1100
+}
