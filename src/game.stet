@@ -72,6 +72,20 @@ fn Game.play_round(self, take round: Round, edit input: io.Reader, edit rng: Rng
     last Game.play_card(_, after, _) returned _ and result == after.board.tally.scores
   }
 
+  // No card is played without being announced.
+  claim never uses Round.play except [Game.play_card, computer.forecasts]
+
+  // The card that's played is the one that its player has just chosen, in this very position.
+  claim before Game.play_card(_, now, card) {
+    if @players[now.board.turn()] is :you {
+      last human.choose_card(_, view, _) returned chosen and view == now.view() and chosen == card
+    } else {
+      last computer.choose_card(view, _, _) returned chosen
+        and view == now.view()
+        and chosen == card
+    }
+  }
+
   // A computer player imagines as many deals as its level says.
   claim before computer.choose_card(_, samples, _) { samples == @level.samples }
 

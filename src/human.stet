@@ -71,6 +71,11 @@ pub fn choose_card(players: Players, view: View, edit input: io.Reader) -> Card 
       and view.board.trick.allows(view.hand, typed))
   }
 
+  // You only leave the game by asking to, or when your input ends.
+  claim if fails Quit(_) {
+    last io.Reader.read_line(_, _) returned none or last parse_command(_) returned some(:quit)
+  }
+
   Console.print(display.hand_line(view.hand))
   Console.print(display.stakes_line(view.board))
   loop {
