@@ -28,7 +28,13 @@ pub type Board {
       and play.led == @trick.cards[0].suit
   }
 
-pub fn Board.new(leader: Seat) -> Board { Board { trick: Trick { leader } } }
+pub fn Board.new(leader: Seat) -> Board {
+  // A round sets out from the great gong at tempo 2, with nothing played, paid or in the pot.
+  claim result.tally.beat == 16 and result.tempo == 2
+  claim result.plays.is_empty() and result.tally.pot == 0 and result.tally.scores == [0, 0, 0, 0]
+
+  Board { trick: Trick { leader } }
+}
 
 pub fn Board.is_over(self) -> Bool { @tally.is_over() }
 

@@ -140,13 +140,25 @@ pub fn outcome_line(players: Players, finished: FinishedTrick, pot_after: Size) 
   }
 }
 
-pub fn verdict(players: Players, totals: Scores) -> Text {
-  best = totals.max() else panic("there are four scores")
-  var winners = List<Player>()
-  for seat, total in totals {
-    if total == best { winners.push(players[seat]) }
+fn winning_seats(totals: Scores) -> List<Seat> {
+  // You win, once, unless somebody collected more.
+  claim every seat: Seat {
+    result.count_of(seat) == Int(every total in totals { total <= totals[seat] })
   }
 
+  best = totals.max() else panic("there are four scores")
+  var seats = List<Seat>()
+  for seat, total in totals {
+    if total == best { seats.push(seat) }
+  }
+
+  seats
+}
+
+pub fn verdict(players: Players, totals: Scores) -> Text {
+  seats = winning_seats(totals)
+  winners = seats.map(seat => players[seat])
+  best = totals[seats[0]]
   if winners is [winner] {
     return "{winner.does("win")} the game with {trick_count(best)}."
   }

@@ -60,6 +60,8 @@ test "a hint gives each card's forecast, best first" {
 test "the most tricks win, and a tie is shared" {
   expect verdict(players, [1, 2, 9, 0]) == "Wayan wins the game with 9 tricks."
   expect verdict(players, [5, 2, 0, 5]) == "You and Dewi share the game, with 5 tricks each."
+  expect verdict(players, [3, 3, 3, 3])
+    == "You and Sari and Wayan and Dewi share the game, with 3 tricks each."
 }
 
 test "the unseen cards are listed by suit, with the suits that the others have run out of" {
