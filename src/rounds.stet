@@ -32,12 +32,20 @@ pub spec fn has_each_card_once(board: Board, hands: Hands) -> Bool {
   }
 }
 
+// For all that the player whose turn it is can tell from their hand, these could be the real hands.
+pub spec fn is_possible_deal(board: Board, hand: [Card], hands: Hands) -> Bool {
+  hands[board.turn()] == hand and hands_fit(board, hands) and has_each_card_once(board, hands)
+}
+
 // All that the player whose turn it is may know.
 pub type View { pub readonly board: Board, pub readonly hand: List<Card> }
   claim hand_fits(@board, @board.turn(), @hand)
   claim every card: Card {
     @board.played_cards().count_of(card) + @hand.count_of(card) <= 1
   }
+
+  // Some deal fits all of this, though a view doesn't say which is the real one.
+  claim any hands: Hands { is_possible_deal(@board, @hand, hands) }
 
 pub fn View.legal_cards(self) -> List<Card> { @board.trick.legal_cards(@hand) }
 
@@ -87,6 +95,7 @@ pub fn Round.hand(self) -> [Card] { @hands[@board.turn()] }
 pub fn Round.view(self) -> View {
   claim result.board == @board and result.hand == @hands[@board.turn()]
 
+  prove is_possible_deal(@board, @hand(), @hands)
   View { board: @board, hand: @hand() }
 }
 
