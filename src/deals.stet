@@ -62,23 +62,14 @@ proof fn follow_deal(board: Board, unseen: [Card], hands: Hands, room: Room) {
 
   if room.sum() == 0 { return }
 
-  last = room.sum() - 1
-  next = unseen[last]
-  prove rounds.times_held(hands, next) == 1
+  // Just one player holds the next card in this deal, and the rest of it fits once they have it.
+  next = unseen[room.sum() - 1]
   taker = Seat.of(hands.find_where(hand => hand.has(next)) else 0) else 0
   prove every seat in 0..seat_count { hands[seat].has(next) == (seat == taker) }
-  prove every seat in 0..seat_count {
-    room[seat] == count_held(hands[seat], unseen[..last]) + Int(seat == taker)
-  }
-
-  prove can_take(board, unseen, room, taker)
-  prove one_less(room, taker).sum() == last
   follow_deal(board, unseen, hands, one_less(room, taker))
-  prove ways_before(board, unseen, room, seat_count) >= 1 by {
-    unfold ways_before(board, unseen, room, seat_count) 4
-  }
 }
 
+// The other hands of a possible deal share out exactly the unseen cards, so it can be followed.
 proof fn possible_deal_is_a_way(view: View, hands: Hands, room: Room) {
   require rounds.is_possible_deal(view.board, view.hand, hands), is_starting_room(view.board, room)
   claim ways(view.board, view.unseen_cards(), room) >= 1

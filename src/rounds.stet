@@ -95,6 +95,7 @@ pub fn Round.hand(self) -> [Card] { @hands[@board.turn()] }
 pub fn Round.view(self) -> View {
   claim result.board == @board and result.hand == @hands[@board.turn()]
 
+  // The deal that fits is the real one.
   prove is_possible_deal(@board, @hand(), @hands)
   View { board: @board, hand: @hand() }
 }

@@ -23,6 +23,7 @@ pub type Sampler {
     }
   }
 
+// Whether all the counting has been done, as it has once `new` returns.
 pub spec fn Sampler.is_ready(self) -> Bool { @deal_counts.has(room_at_start(@view)) }
 
 pub fn Sampler.new(view: View) -> Sampler {
