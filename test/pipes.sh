@@ -21,3 +21,18 @@ code=0
 "$PROGRAM" < . > out 2> err || code=$?
 [ "$code" = 1 ]
 grep -q '^gong: ' err
+
+# So is output that can't be written.
+code=0
+"$PROGRAM" --watch --rounds 1 >&- 2> err || code=$?
+[ "$code" = 101 ]
+grep -q "couldn't write" err
+
+# A game that nobody is reading any more stops quietly, however long it was to be.
+{
+  code=0
+  timeout 60 "$PROGRAM" --watch --rounds 1000000 2> err || code=$?
+  echo "$code" > code
+} | head -n 1 > out
+[ "$(cat code)" = 141 ]
+[ ! -s err ]
