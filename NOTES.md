@@ -4,10 +4,16 @@
 SPEC.md is a short brief. Where it could be read two ways, this is how it was read.
 
 - **Does a fast trick stop at a gong, or ring it in passing?** It stops there, and its spare beats
-  are lost, since the brief has tricks wait "until one lands on a gong".
+  are lost, since the brief has tricks wait "until one lands on a gong". So tempos 2 and 3 both take
+  two tricks from one gong to the next, and a steady round pays just the same at either. Keeping the
+  spare beats would make 3 really faster.
 - **How much is "part" of the pot?** Half, rounded up.
 - **Which cards are drums, and when do they act?** The 1, 2 and 3 of each suit. A drum sets the tempo
   to its number at once, so it counts for the trick that it's played in.
+- **Should a game stop as soon as its output can't be written?** On a full disk it plays on to the end,
+  however many rounds that is, and only then reports the loss.
+- **Should there be a longest line?** There's none, and a line takes about three times its size in
+  memory, so endless input with no newline would use it all up.
 
 ## Rules that must always hold
 1. A player who has a card of the suit that was led must play one, and any other play is allowed.
@@ -27,5 +33,7 @@ SPEC.md is a short brief. Where it could be read two ways, this is how it was re
   you, it gives the same game, and asking for a hint doesn't change that.
 - A line that isn't a legal card or a command is refused with the reason, and you're asked again. A
   blank line shows the commands.
+- Case and surrounding spaces don't matter, and a card may end in `*`. `q` is `quit`, and `?` is `help`.
 - `quit`, or the end of the input, leaves the game with no winner, and exits with 0. Input that can't
-  be read exits with 1, and a wrong option with 2.
+  be read exits with 1, a wrong option with 2, output that can't be written with 101, and a closed pipe
+  with 141.

@@ -34,7 +34,8 @@ of `tmp/main --seed 7`, if you type `B12` and then `S4`:
 
 Before each card, a computer player imagines 2, 20 or 400 deals of the cards that it can't see,
 depending on the level. It plays each one out by a rule of thumb, and picks the card that paid best.
-`hint` does the same for you.
+`hint` does the same for you, with 1,000 deals. Its numbers suppose that everyone, including you,
+plays the rest of the round by that rule of thumb.
 
 ## What's proved
 In every round, whether it's real or one that a computer player imagines:
@@ -49,13 +50,19 @@ In every round, whether it's real or one that a computer player imagines:
 - The last trick clears the pot, so a round's scores add up to 12.
 - Every hand is the right size, and has no card of a suit that its player has failed to follow.
 
+Once the possible deals have been counted, there's always one to imagine, and dealing it never crashes
+or hangs. That the counting itself finishes is only tested.
+
 In a game:
-- The deals depend on the seed alone, however they're played. The opening lead moves on each round.
-- Once your line has been read as a legal card, it isn't refused.
+- The deals depend on the seed alone, however they're played. The opening lead moves on each round,
+  and each starts on the great gong's beat at tempo 2, with an empty pot.
+- Once your line has been read as a legal card, it isn't refused. The game only takes you to have left
+  if a line is read as `quit`, or your input ends.
+- The card that's played is the one that its player chose.
 - Each card is announced under its player's name. Each trick is announced with the winner, the card,
   the gong and the payout that were scored. That covers the values, and their wording is only tested.
-- The totals that the game is judged on are the sums of its rounds' scores. Picking the winner from
-  them is only tested.
+- The totals that the game is judged on are the sums of its rounds' scores, and the seats that are
+  picked to win are just those with the most. The line that names them is only tested.
 - `--level` sets how many deals a computer player imagines. It has a forecast for every legal card,
   and picks one with the best. The forecasts' numbers are only tested.
 - What a player is given to choose a card from is the same however the other hands are shared out.
@@ -66,10 +73,10 @@ In a game:
   heading on: the cycle, your hand, the stakes, the prompts, why a card is refused, `unseen`, each card,
   each trick's winner, the scores and the verdict. Hints and help are checked by examples.
 - Reading what you type, and the exit codes.
-- That a round starts on the great gong's beat at tempo 2.
 - That the same seed, level and cards from you give the same game, with or without hints.
 - That the shuffle favors no seat, and that every possible deal is as likely to be sampled.
-- That the computer plays well, saves a high card for a gong, and plays better at normal than at easy.
-  Hard is only tested to play differently.
-- That the program never crashes or hangs. The proofs don't say that a sample can always be finished,
-  which is checked as it runs.
+- A hint's numbers, against the exact ones when you're the last to play to the eleventh trick. Earlier
+  in a round, nothing checks them but how well the computer plays.
+- That the computer plays well, saves a high card for a gong, and plays better at each level than at
+  the one below. Its rule of thumb is checked by examples.
+- That the rest of the program never crashes or hangs.
