@@ -1,19 +1,15 @@
 # Notes
 
 ## Open questions
-SPEC.md is a short brief. Where it could be read two ways, this is how it was read.
+Where the ticket on saving could be read two ways, this is how it was read.
 
-- **Does a fast trick stop at a gong, or ring it in passing?** It stops there, and its spare beats
-  are lost, since the brief has tricks wait "until one lands on a gong". So tempos 2 and 3 both take
-  two tricks from one gong to the next, and a steady round pays just the same at either. Keeping the
-  spare beats would make 3 really faster.
-- **How much is "part" of the pot?** Half, rounded up.
-- **Which cards are drums, and when do they act?** The 1, 2 and 3 of each suit. A drum sets the tempo
-  to its number at once, so it counts for the trick that it's played in.
-- **Should a game stop as soon as its output can't be written?** On a full disk it plays on to the end,
-  however many rounds that is, and only then reports the loss.
-- **Should there be a longest line?** There's none, and a line takes about three times its size in
-  memory, so endless input with no newline would use it all up.
+- **How closely must a hand-written file keep to the form?** Closely: cards are in capitals, with no
+  `*` and one space between them, and no line is blank. Lines may end in CR LF, and the last needn't
+  end at all.
+- **Is `./game.txt` the name that `game.txt` is kept under?** No. Names are compared as they're
+  spelled, so it's refused as one that already exists.
+- **What if something else changes the kept file during a game?** The name belongs to the game, so the
+  next update replaces whatever is there. Of two runs that resume one file, the last to write wins.
 
 ## Rules that must always hold
 1. A player who has a card of the suit that was led must play one, and any other play is allowed.
@@ -24,16 +20,40 @@ SPEC.md is a short brief. Where it could be read two ways, this is how it was re
 6. A computer player never imagines a card in the hand of someone who has shown that suit to be empty.
 7. A computer player never sees another player's hand.
 8. In a round, real or imagined, each of the 48 cards is in exactly one hand or has been played once.
+9. However you save, resume and take back, you get just the game that you'd have had by playing,
+   straight through, the cards that you didn't take back.
+10. No file can put a game in a position that the rules forbid.
+11. Saving never damages another file, and an interrupted write leaves the earlier save or the new
+    one, whole.
 
 ## Other rules
 - Each round starts on the great gong's beat, at tempo 2, with an empty pot.
+- A trick that stops at a gong loses its spare beats, so tempos 2 and 3 both take two tricks from one
+  gong to the next.
 - You lead the first round, and the opening lead moves on one seat each round.
 - Players who tie for the most tricks share the game.
 - A seed gives the same deals however they're played. With the same level and the same cards from
   you, it gives the same game, and asking for a hint doesn't change that.
 - A line that isn't a legal card or a command is refused with the reason, and you're asked again. A
-  blank line shows the commands.
-- Case and surrounding spaces don't matter, and a card may end in `*`. `q` is `quit`, and `?` is `help`.
+  blank line shows the commands. A line may be any length, and one that isn't UTF-8 is refused.
+- In what you type, surrounding spaces don't matter, nor does case outside a file's name, and a card
+  may end in `*`. `q` is `quit`, and `?` is `help`.
 - `quit`, or the end of the input, leaves the game with no winner, and exits with 0. Input that can't
   be read exits with 1, a wrong option with 2, output that can't be written with 101, and a closed pipe
   with 141.
+- A game whose output can't be written plays on to its end, and only then reports the loss.
+- `undo` prints `You take back S4.`, and then that trick again from its heading. With no card of yours
+  in the round, it prints `Nothing to take back in this round.`
+- `save` takes any path, and makes no folders. It refuses a missing name, a name that it can't write,
+  and one that anything else has, even a folder, a broken link or this game's earlier save.
+- A failed update prints `Couldn't save to NAME.` just before your hand, or before the verdict. It's
+  tried again at your next turn.
+- Leaving says that the game is saved unless the latest write to its file failed, whether that was an
+  update or a `save` to the same name. A failed `save` to another name doesn't count.
+- A resumed game shows the title, the latest totals, the round's heading and the current trick. A
+  finished one shows the title, the totals and the verdict, and its file isn't written.
+- `--resume` with `--seed`, `--level`, `--rounds` or `--watch` is a wrong option, even at the default.
+- A file that's refused exits with 1, and standard error names it and its first bad line. A short line
+  that isn't the last is itself the bad one, and so is a line of the heading that's missing.
+- A computer player's cards in a file stand, whatever it would have chosen, until you take back a card
+  of yours that came before them. From there it chooses for itself.
