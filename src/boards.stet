@@ -52,6 +52,14 @@ pub fn Board.has_shown_empty(self, seat: Seat, suit: Suit) -> Bool {
 
 pub spec fn Board.played_cards(self) -> [Card] { @plays.map(play => play.card) }
 
+// The cards that have been played, in order.
+pub fn Board.history(self) -> List<Card> { @plays.map(play => play.card) }
+
+// Where this player's latest card is among the plays.
+pub fn Board.last_play_by(self, seat: Seat) -> Size? {
+  @plays.find_last_where(play => play.seat == seat)
+}
+
 // The cards that the holder of this hand knows to be in the other hands.
 pub fn Board.unseen_cards(self, hand: [Card]) -> List<Card> {
   claim every card: Card {

@@ -65,20 +65,22 @@ pub fn Game.play(self) {
   Console.print("\n{display.verdict(@players, totals)}")
 }
 
-fn Game.play_round(self, take round: Round, edit input: io.Reader, edit rng: Rng) -> Scores {
-  proved require not round.board.is_over()
+fn Game.play_round(self, dealt: Round, edit input: io.Reader, edit rng: Rng) -> Scores {
+  proved require not dealt.board.is_over()
   claim if succeeds { result.sum() == 12 }
   claim if succeeds {
     last Game.play_card(_, after, _) returned _ and result == after.board.tally.scores
   }
 
-  // No card is played without being announced.
-  claim never uses Round.play except [Game.play_card, computer.forecasts]
+  // No new card is played without being announced.
+  claim never uses Round.play except [Game.play_card, Game.replay, computer.forecasts]
 
   // The card that's played is the one that its player has just chosen, in this very position.
   claim before Game.play_card(_, now, card) {
     if @players[now.board.turn()] is :you {
-      last human.choose_card(_, view, _) returned chosen and view == now.view() and chosen == card
+      last human.choose_move(_, view, _) returned :play(chosen)
+        and view == now.view()
+        and chosen == card
     } else {
       last computer.choose_card(view, _, _) returned chosen
         and view == now.view()
@@ -90,9 +92,11 @@ fn Game.play_round(self, take round: Round, edit input: io.Reader, edit rng: Rng
   claim before computer.choose_card(_, samples, _) { samples == @level.samples }
 
   // You're only asked to choose from your own hand, and no computer player is given it.
-  claim before human.choose_card(_, view, _) { @players[view.board.turn()] is :you }
+  claim before human.choose_move(_, view, _) { @players[view.board.turn()] is :you }
   claim before computer.choose_card(view, _, _) { @players[view.board.turn()] is not :you }
 
+  rng_at_deal = rng
+  var round = copy dealt
   while not round.board.is_over() {
     view = round.view()
     if view.board.trick.cards.is_empty() {
@@ -101,7 +105,16 @@ fn Game.play_round(self, take round: Round, edit input: io.Reader, edit rng: Rng
 
     player = @players[view.board.turn()]
     card = if player is :you {
-      human.choose_card(@players, view, edit input)
+      match human.choose_move(@players, view, edit input) {
+        :play(chosen) => chosen
+        :take_back(kept) => {
+          history = view.board.history()
+          Console.print("You take back {history[kept]}.")
+          rng = rng_at_deal
+          round = @replay(dealt, history[..kept], edit rng)
+          continue
+        }
+      }
     } else {
       computer.choose_card(view, @level.samples, edit rng)
     }
@@ -110,6 +123,27 @@ fn Game.play_round(self, take round: Round, edit input: io.Reader, edit rng: Rng
   }
 
   round.board.tally.scores
+}
+
+// Plays these cards from the deal, and shows only those of a trick that they leave unfinished.
+fn Game.replay(self, take round: Round, history: [Card], edit rng: Rng) -> Round {
+  shown_from = history.size - history.size % seat_count
+  for at, card in history {
+    if not round.board.trick.allows(round.hand(), card) { panic("a history has only legal cards") }
+
+    // A computer player thinks again, though its card is known. That uses up the random numbers
+    // that it used the first time, so its later choices are the same too.
+    player = @players[round.board.turn()]
+    if player is not :you {
+      _ = computer.choose_card(round.view(), @level.samples, edit rng)
+    }
+
+    if at == shown_from { Console.print(display.trick_heading(@players, round.board)) }
+    if at >= shown_from { Console.print(display.play_line(player, card, round.board)) }
+    _ = round.play(card)
+  }
+
+  round
 }
 
 fn Game.play_card(self, edit round: Round, card: Card) {

@@ -1,4 +1,4 @@
-// Asks the person at the terminal for a card.
+// Asks the person at the terminal for a move.
 import io
 import random
 import ./cards { Card }
@@ -8,7 +8,10 @@ import ./rounds { View }
 
 pub type Quit {}
 
-type Command = play(Card) | hint | unseen | rules | help | quit
+// To take back a card is to go back to when just `kept` of the round's cards had been played.
+pub type Move = play(Card) | take_back(kept: Size)
+
+type Command = play(Card) | hint | unseen | undo | rules | help | quit
 
 const hint_samples = 1000
 
@@ -16,6 +19,7 @@ const help = """
   Type a card, such as S7, to play it. Or type:
     hint    to see what each of your cards is likely to be worth
     unseen  to list the cards still out, and who has run out of a suit
+    undo    to take back your last card
     rules, help or quit
   """
 
@@ -43,6 +47,7 @@ fn parse_command(line: [u8]) -> Command? {
   match word {
     "hint" => :hint
     "unseen" => :unseen
+    "undo" => :undo
     "rules" => :rules
     "help" | "?" | "" => :help
     "quit" | "q" => :quit
@@ -57,12 +62,22 @@ fn hint(view: View) -> Text {
 }
 
 // Fails with Quit if the player leaves, or their input ends.
-pub fn choose_card(players: Players, view: View, edit input: io.Reader) -> Card {
-  claim if succeeds { view.board.trick.allows(view.hand, result) }
+pub fn choose_move(players: Players, view: View, edit input: io.Reader) -> Move {
+  claim if succeeds and result is :play(card) { view.board.trick.allows(view.hand, card) }
 
   // The card is the one that was typed last.
-  claim if succeeds {
-    last parse_command(_) returned some(:play(typed)) and typed == result
+  claim if succeeds and result is :play(card) {
+    last parse_command(_) returned some(:play(typed)) and typed == card
+  }
+
+  // A card is only taken back if you ask, and it's the last that you played.
+  claim if succeeds and result is :take_back(kept) {
+    last parse_command(_) returned some(:undo)
+      and kept < view.board.plays.size
+      and view.board.plays[kept].seat == view.board.turn()
+      and every at in kept + 1..view.board.plays.size {
+        view.board.plays[at].seat != view.board.turn()
+      }
   }
 
   // Nothing is refused that the rules allow.
@@ -87,11 +102,15 @@ pub fn choose_card(players: Players, view: View, edit input: io.Reader) -> Card 
     }
 
     match command {
-      :play(card) if view.board.trick.allows(view.hand, card) => return card
+      :play(card) if view.board.trick.allows(view.hand, card) => return :play(card)
       :play(card) if view.hand.has(card) => Console.print("You must follow suit when you can.")
       :play(card) => Console.print("You don't hold {card}.")
       :hint => Console.print(hint(view))
       :unseen => Console.print(display.unseen_lines(players, view))
+      :undo => {
+        if view.board.last_play_by(view.board.turn()) is some(at) { return :take_back(at) }
+        Console.print("Nothing to take back in this round.")
+      }
       :rules => Console.print(rules)
       :help => Console.print(help)
       :quit => fail Quit {}
