@@ -6,6 +6,7 @@ import ./cards { Card }
 import ./computer { SampleCount }
 import ./display { Players, Scores }
 import ./human
+import ./keeping { Keeper }
 import ./rounds { Round }
 import ./tricks { seat_count }
 
@@ -20,7 +21,7 @@ pub table Level | samples: SampleCount {
 
 pub data Game { players: Players, level: Level, round_count: RoundCount, seed: u64 }
 
-pub fn Game.play(self) {
+pub fn Game.play(self, edit keeper: Keeper) {
   // The deals depend on the seed alone: the dealer starts from it, and does nothing but deal.
   claim before Round.deal(_, dealer) {
     if Round.deal called {
@@ -31,7 +32,7 @@ pub fn Game.play(self) {
   }
 
   // Each round that's played is a new deal, whose opening lead has moved on one seat.
-  claim before Game.play_round(_, round, _, _) {
+  claim before Game.play_round(_, round) {
     last Round.deal(_, _) returned dealt
       and round == dealt
       and Round.deal.calls.size == Game.play_round.calls.size + 1
@@ -55,17 +56,25 @@ pub fn Game.play(self) {
     invariant Round.deal.calls.size == index and Game.play_round.calls.size == index
 
     Console.print("\n=== Round {index + 1} of {@round_count} ===")
-    scores = @play_round(Round.deal(index % seat_count, edit dealer), edit input, edit rng)
+    dealt = Round.deal(index % seat_count, edit dealer)
+    scores = @play_round(dealt, edit keeper, edit input, edit rng)
     for seat, score in scores { totals[seat] += score }
 
     Console.print("\nThis round: {display.scores_line(@players, scores)}")
     Console.print("In all:     {display.scores_line(@players, totals)}")
   }
 
+  keeper.update([])
   Console.print("\n{display.verdict(@players, totals)}")
 }
 
-fn Game.play_round(self, dealt: Round, edit input: io.Reader, edit rng: Rng) -> Scores {
+fn Game.play_round(
+  self,
+  dealt: Round,
+  edit keeper: Keeper,
+  edit input: io.Reader,
+  edit rng: Rng,
+) -> Scores {
   proved require not dealt.board.is_over()
   claim if succeeds { result.sum() == 12 }
   claim if succeeds {
@@ -78,7 +87,7 @@ fn Game.play_round(self, dealt: Round, edit input: io.Reader, edit rng: Rng) -> 
   // The card that's played is the one that its player has just chosen, in this very position.
   claim before Game.play_card(_, now, card) {
     if @players[now.board.turn()] is :you {
-      last human.choose_move(_, view, _) returned :play(chosen)
+      last human.choose_move(_, view) returned :play(chosen)
         and view == now.view()
         and chosen == card
     } else {
@@ -92,7 +101,7 @@ fn Game.play_round(self, dealt: Round, edit input: io.Reader, edit rng: Rng) -> 
   claim before computer.choose_card(_, samples, _) { samples == @level.samples }
 
   // You're only asked to choose from your own hand, and no computer player is given it.
-  claim before human.choose_move(_, view, _) { @players[view.board.turn()] is :you }
+  claim before human.choose_move(_, view) { @players[view.board.turn()] is :you }
   claim before computer.choose_card(view, _, _) { @players[view.board.turn()] is not :you }
 
   rng_at_deal = rng
@@ -105,7 +114,8 @@ fn Game.play_round(self, dealt: Round, edit input: io.Reader, edit rng: Rng) -> 
 
     player = @players[view.board.turn()]
     card = if player is :you {
-      match human.choose_move(@players, view, edit input) {
+      keeper.update(view.board.history())
+      match human.choose_move(@players, view, edit keeper, edit input) {
         :play(chosen) => chosen
         :take_back(kept) => {
           history = view.board.history()
@@ -122,6 +132,8 @@ fn Game.play_round(self, dealt: Round, edit input: io.Reader, edit rng: Rng) -> 
     @play_card(edit round, card)
   }
 
+  // A watched game can't be saved, and may be far too long to remember.
+  if @players.has(:you) { keeper.finish_round(round.board.history()) }
   round.board.tally.scores
 }
 

@@ -4,6 +4,7 @@ import random
 import ./cards { Card }
 import ./computer
 import ./display { Players }
+import ./keeping { Keeper }
 import ./rounds { View }
 
 pub type Quit {}
@@ -11,7 +12,7 @@ pub type Quit {}
 // To take back a card is to go back to when just `kept` of the round's cards had been played.
 pub type Move = play(Card) | take_back(kept: Size)
 
-type Command = play(Card) | hint | unseen | undo | rules | help | quit
+type Command = play(Card) | hint | unseen | undo | save(name: Text) | rules | help | quit
 
 const hint_samples = 1000
 
@@ -20,6 +21,7 @@ const help = """
     hint    to see what each of your cards is likely to be worth
     unseen  to list the cards still out, and who has run out of a suit
     undo    to take back your last card
+    save    and a file name, to keep the game for later
     rules, help or quit
   """
 
@@ -43,7 +45,10 @@ const rules = """
 pub fn welcome() { Console.print("\n{rules}\n\n{help}") }
 
 fn parse_command(line: [u8]) -> Command? {
-  word = (try line.utf8()).trim().lower_ascii()
+  text = (try line.utf8()).trim()
+  word = text.lower_ascii()
+  if word.words().first() == "save" { return :save(text["save".size..].trim()) }
+
   match word {
     "hint" => :hint
     "unseen" => :unseen
@@ -62,7 +67,12 @@ fn hint(view: View) -> Text {
 }
 
 // Fails with Quit if the player leaves, or their input ends.
-pub fn choose_move(players: Players, view: View, edit input: io.Reader) -> Move {
+pub fn choose_move(
+  players: Players,
+  view: View,
+  edit keeper: Keeper,
+  edit input: io.Reader,
+) -> Move {
   claim if succeeds and result is :play(card) { view.board.trick.allows(view.hand, card) }
 
   // The card is the one that was typed last.
@@ -111,6 +121,7 @@ pub fn choose_move(players: Players, view: View, edit input: io.Reader) -> Move 
         if view.board.last_play_by(view.board.turn()) is some(at) { return :take_back(at) }
         Console.print("Nothing to take back in this round.")
       }
+      :save(name) => Console.print(keeper.save_as(name, view.board.history()))
       :rules => Console.print(rules)
       :help => Console.print(help)
       :quit => fail Quit {}

@@ -6,6 +6,12 @@ test "case, spaces and a drum's star don't matter" {
   expect parse_command(each("quit", "Q", " QUIT ")) == :quit
 }
 
+test "a file's name is the rest of the line, trimmed, with its case kept" {
+  expect parse_command(each("save My  É.txt*", " SAVE\tMy  É.txt* ")) == :save("My  É.txt*")
+  expect parse_command(each("save", " Save ")) == :save("")
+  expect parse_command(each("saved", "save.txt", "undo 2")) is none
+}
+
 test "bytes that aren't text aren't a command" (start: List<u8>) {
   expect parse_command(start + [0xff]) is none
 }

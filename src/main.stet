@@ -2,6 +2,7 @@ import cli
 import io
 import ./game { Game, Level, RoundCount }
 import ./human
+import ./keeping { Keeper }
 
 // Tricks Before the Gong: a card game in which tricks wait in a pot until a gong sounds.
 data Options {
@@ -15,6 +16,11 @@ Options is cli.Cli { level as "--level" }
 
 // A fresh seed is short enough to type in again.
 const fresh_seed_count = 1_000_000_000
+
+fn farewell(keeper: Keeper) -> Text {
+  name = keeper.saved_in() else return "You leave the game unfinished. Goodbye!"
+  "Your game is saved in {name}. Goodbye!"
+}
 
 fn main() -> u8 {
   // The game that's played is the one that the options ask for.
@@ -37,9 +43,10 @@ fn main() -> u8 {
     seed: options.seed else u64(Random.below(fresh_seed_count)),
   }
 
-  chosen.play() catch e {
+  var keeper = Keeper.new(chosen)
+  chosen.play(edit keeper) catch e {
     match e {
-      human.Quit(_) => Console.print("You leave the game unfinished. Goodbye!")
+      human.Quit(_) => Console.print(farewell(keeper))
       io.Error(reason) => return io.report(1, "gong: {reason}")
     }
   }

@@ -1,7 +1,10 @@
 // These tests run the real main on a simulated machine.
-import server/scenarios { run_command }
+import server/scenarios {
+  CommandResult, HostProcess, main_host, read_file, run_command, start_command, write_file,
+}
 import ./cards
 import ./referee
+import ./transcripts
 
 const computers: List<Str> = ["Ketut", "Sari", "Wayan", "Dewi"]
 const with_you: List<Str> = ["You", "Sari", "Wayan", "Dewi"]
@@ -185,5 +188,106 @@ test "a card that's taken back leaves no trace on hints, or on the rest of the g
     (_, some(again)) = output_for("b12\nr1\nundo\n" + rest).cut_text("You take back R1.")
       else panic("nothing was taken back")
     expect straight is not none and again.cut_text("Trick 2 of").1 == straight
+  })
+}
+
+test "a game is saved under a free name, and kept up to date there" with scenarios {
+  input = "undo\nsave\nsave notes.txt\nsave no/such/folder.txt\nB12\nSAVE  My Game.txt \nS4\nquit\n"
+  with_game(() => {
+    write_file("notes.txt", "Buy rice.\n")
+    expect run_command("--seed 7", input: input) == CommandResult { stdout: transcripts.saving }
+    expect read_file("My Game.txt") == transcripts.my_game
+    expect read_file("notes.txt") == "Buy rice.\n"
+  })
+}
+
+// The heading of the games that `output_for` plays.
+const heading = "Tricks Before the Gong\nseed 7\nlevel normal\nrounds 1\n"
+
+test "a card that's taken back leaves the file too" with scenarios {
+  with_game(() => {
+    _ = output_for("save a\nb12\ns4\nundo\n")
+    expect read_file("a") == heading + "B12 B2 B9 B3\n"
+  })
+}
+
+test "a later save moves the updates, and the earlier name is then taken" with scenarios {
+  with_game(() => {
+    output = output_for("save a\nsave a\nsave b\nb12\nsave a\nsave no/c\ns4\n")
+    expect output.count("Saved to a.\n") == 2 and output.contains("a already exists.")
+    expect output.ends_with("Your game is saved in b. Goodbye!\n")
+    expect read_file("a") == heading
+    expect read_file("b") == heading + "B12 B2 B9 B3\nS4 S7 S12 S2\nG3 G2\n"
+  })
+}
+
+test "a finished game's file has every card that was announced" (seed: u64) with scenarios {
+  with_game(() => {
+    run = run_command("--level easy --rounds 2 --seed {seed}", input: "save a\n" + every_card(24))
+    tricks = referee.cards_in(run.stdout).chunks(4).map(trick => trick.join(" ") + "\n")
+    expect tricks.size == 24
+    expect read_file("a")
+      == "Tricks Before the Gong\nseed {seed}\nlevel easy\nrounds 2\n{tricks.join("")}"
+  })
+}
+
+// Types a line into a running game, and returns what it prints in reply.
+fn reply_to(running: HostProcess, line: Str) -> Text {
+  scenarios.wait(1s)
+  before = running.stdout().size
+  running.type_text("{line}\n")
+  scenarios.wait(1s)
+  running.stdout()[before..]
+}
+
+fn set_free_bytes(count: Int) {
+  main_host().edit_disk(disk => { disk.free_bytes = count })
+}
+
+test "a failed write is reported, and the game isn't called saved until one succeeds"
+    with scenarios {
+  line = each("b12", "save a")
+  is_mended = each(false, true)
+  with_game(() => {
+    running = start_command("--rounds 1 --seed 7")
+    expect reply_to(running, "save a").starts_with("Saved to a.\n")
+
+    set_free_bytes(0)
+    expect reply_to(running, line).contains("Couldn't save to a.\nYour ")
+    expect read_file("a") == heading
+
+    set_free_bytes(1_000_000)
+    if is_mended {
+      expect not reply_to(running, "s4").contains("Couldn't")
+      expect reply_to(running, "quit") == "Your game is saved in a. Goodbye!\n"
+    } else {
+      expect reply_to(running, "quit") == "You leave the game unfinished. Goodbye!\n"
+    }
+  })
+}
+
+test "of two games that ask for one name at once, just one gets it" with scenarios {
+  with_game(
+    () => scenarios.check_concurrent(
+      "--seed 1 --level easy",
+      "--seed 2 --level easy",
+      first_input: "save a\n",
+      second_input: "save a\n",
+    )
+  )
+}
+
+test "whatever interrupts a write, the file is a whole save, and others are untouched"
+    with scenarios {
+  saves = ["", "B12 B2 B9 B3\n"].map(tricks => heading + tricks)
+  with_game(() => {
+    for name in ["a.tmp", ".a", "a~"] { write_file(name, "Buy rice.\n") }
+    run = simulate(() => run_command("--rounds 1 --seed 7", input: "save a\nb12\n"))
+    scenarios.power_loss()
+
+    if read_file("a") is some(text) { expect saves.has(text) }
+    if run.stdout.contains("Saved to a.") { expect read_file("a") is not none }
+    if run.stdout.contains("Your game is saved") { expect read_file("a") == saves[1] }
+    for name in ["a.tmp", ".a", "a~"] { expect read_file(name) == "Buy rice.\n" }
   })
 }

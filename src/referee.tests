@@ -62,6 +62,9 @@ fn plays_in(text: Str) -> List<Played> {
   })
 }
 
+// Every card that a game announced, in order.
+pub fn cards_in(output: Str) -> List<Text> { plays_in(output).map(play => play.card()) }
+
 fn listed(names: [Str], scores: Map<Text, Int>) -> Text {
   names.map(name => "{name} {scores.get(name) else 0}").join(", ")
 }

@@ -1,0 +1,61 @@
+// Keeps a game in the file that its player has named.
+import io
+import system
+import ./cards { Card }
+import ./game { Game }
+import ./records { Record }
+
+pub type Keeper {
+  finished: Record,          // The rounds that are over.
+  name: Text? = none,        // What the game is kept under.
+  is_written: Bool = false,  // Whether the latest write to that file succeeded.
+}
+
+pub fn Keeper.new(game: Game) -> Keeper { Keeper { finished: Record { game } } }
+
+pub fn Keeper.finish_round(edit self, history: [Card]) { @finished.history.extend(history) }
+
+// The file that has the game as it stands, if any does.
+pub fn Keeper.saved_in(self) -> Text? {
+  if @is_written { @name } else { none }
+}
+
+// A player may save anywhere that they can write.
+fn path_of(name: Str) -> Path { system.any_path(name) }
+
+// Returns what to tell the player. Here and below, `current` is the cards of an unfinished round.
+pub fn Keeper.save_as(edit self, name: Str, current: [Card]) -> Text {
+  if name.is_empty() { return "Type save and a file name." }
+
+  @write(name, current) catch e {
+    return if e.reason is :exists {
+      "{name} already exists. Choose another name."
+    } else {
+      "Couldn't save to {name}."
+    }
+  }
+
+  "Saved to {name}."
+}
+
+// Brings the game's file up to date, if it has one.
+pub fn Keeper.update(edit self, current: [Card]) {
+  name = @name else return
+  @write(name, current) catch _ { Console.print("Couldn't save to {name}.") }
+}
+
+fn Keeper.write(edit self, name: Str, current: [Card]) {
+  text = Record { ..@finished, history: @finished.history + current }.write()
+  path = path_of(name)
+  if @name == name {
+    @is_written = false
+    io.save(path, text)
+  } else {
+    // Look first, since a name can be taken in a folder that can't be written.
+    if io.exists(path) { fail io.error(path, :exists) }
+    io.save_new(path, text)
+    @name = name
+  }
+
+  @is_written = true
+}
