@@ -4,7 +4,7 @@ import random { Rng }
 import ./boards
 import ./cards { Card }
 import ./computer { SampleCount }
-import ./display { Players, Scores }
+import ./display { Player, Players, Scores }
 import ./human
 import ./keeping { Keeper }
 import ./rounds { Round }
@@ -20,6 +20,12 @@ pub table Level | samples: SampleCount {
 }
 
 pub data Game { players: Players, level: Level, round_count: RoundCount, seed: u64 }
+
+// The same three computer players join whoever has the first seat.
+pub fn seating(first: Player) -> Players { [first, :sari, :wayan, :dewi] }
+
+// The dealer has its own generator, so that a seed gives the same deals however they're played.
+pub fn Game.dealer(self) -> Rng { random.stream(@seed, 0) }
 
 pub fn Game.play(self, edit keeper: Keeper) {
   // The deals depend on the seed alone: the dealer starts from it, and does nothing but deal.
@@ -49,8 +55,7 @@ pub fn Game.play(self, edit keeper: Keeper) {
   Console.print("Tricks Before the Gong (seed {@seed})")
   if @players.has(:you) { human.welcome() }
 
-  // The dealer has its own generator, so that a seed gives the same deals however they're played.
-  var dealer = random.stream(@seed, 0), rng = random.stream(@seed, 1)
+  var dealer = @dealer(), rng = random.stream(@seed, 1)
   var totals: Scores = [0; seat_count], input = io.stdin()
   for index in 0..@round_count {
     invariant Round.deal.calls.size == index and Game.play_round.calls.size == index

@@ -37,7 +37,7 @@ fn main() -> u8 {
 
   options = cli.read<Options>("gong") catch e { return cli.report(e) }
   chosen = Game {
-    players: [if options.watch { :ketut } else { :you }, :sari, :wayan, :dewi],
+    players: game.seating(if options.watch { :ketut } else { :you }),
     level: options.level,
     round_count: options.rounds,
     seed: options.seed else u64(Random.below(fresh_seed_count)),
