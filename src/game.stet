@@ -8,6 +8,7 @@ import ./display { Player, Players, Scores }
 import ./human
 import ./keeping { Keeper }
 import ./rounds { Round }
+import ./scoring { tricks_per_round }
 import ./tricks { seat_count }
 
 pub type RoundCount = Int where it >= 1, "has to be at least 1"
@@ -27,7 +28,10 @@ pub fn seating(first: Player) -> Players { [first, :sari, :wayan, :dewi] }
 // The dealer has its own generator, so that a seed gives the same deals however they're played.
 pub fn Game.dealer(self) -> Rng { random.stream(@seed, 0) }
 
-pub fn Game.play(self, edit keeper: Keeper) {
+const cards_per_round = seat_count * tricks_per_round
+
+// `resumed` is the cards of a saved game. They're played first, and only where they lead is shown.
+pub fn Game.play(self, resumed: List<Card>?, edit keeper: Keeper) {
   // The deals depend on the seed alone: the dealer starts from it, and does nothing but deal.
   claim before Round.deal(_, dealer) {
     if Round.deal called {
@@ -53,29 +57,48 @@ pub fn Game.play(self, edit keeper: Keeper) {
   }
 
   Console.print("Tricks Before the Gong (seed {@seed})")
-  if @players.has(:you) { human.welcome() }
+  if @players.has(:you) and resumed is none { human.welcome() }
+
+  history = resumed else []
+  finished_count = history.size / cards_per_round
 
   var dealer = @dealer(), rng = random.stream(@seed, 1)
   var totals: Scores = [0; seat_count], input = io.stdin()
   for index in 0..@round_count {
     invariant Round.deal.calls.size == index and Game.play_round.calls.size == index
 
-    Console.print("\n=== Round {index + 1} of {@round_count} ===")
+    is_shown = index >= finished_count
+    if is_shown {
+      Console.print("\n=== Round {index + 1} of {@round_count} ===")
+    }
+
     dealt = Round.deal(index % seat_count, edit dealer)
-    scores = @play_round(dealt, edit keeper, edit input, edit rng)
+    played = if index <= finished_count {
+      history[index * cards_per_round..].first_items(cards_per_round)
+    } else {
+      []
+    }
+
+    scores = @play_round(dealt, played, edit keeper, edit input, edit rng)
     for seat, score in scores { totals[seat] += score }
 
-    Console.print("\nThis round: {display.scores_line(@players, scores)}")
-    Console.print("In all:     {display.scores_line(@players, totals)}")
+    if is_shown {
+      Console.print("\nThis round: {display.scores_line(@players, scores)}")
+    }
+
+    if index + 1 >= finished_count {
+      Console.print("In all:     {display.scores_line(@players, totals)}")
+    }
   }
 
-  keeper.update([])
+  if finished_count < @round_count { keeper.update([]) }
   Console.print("\n{display.verdict(@players, totals)}")
 }
 
 fn Game.play_round(
   self,
   dealt: Round,
+  resumed: [Card],
   edit keeper: Keeper,
   edit input: io.Reader,
   edit rng: Rng,
@@ -83,7 +106,8 @@ fn Game.play_round(
   proved require not dealt.board.is_over()
   claim if succeeds { result.sum() == 12 }
   claim if succeeds {
-    last Game.play_card(_, after, _) returned _ and result == after.board.tally.scores
+    (last Game.play_card(_, after, _) returned _ and result == after.board.tally.scores)
+      or (last Game.replay returned after and result == after.board.tally.scores)
   }
 
   // No new card is played without being announced.
@@ -110,7 +134,7 @@ fn Game.play_round(
   claim before computer.choose_card(view, _, _) { @players[view.board.turn()] is not :you }
 
   rng_at_deal = rng
-  var round = copy dealt
+  var round = @replay(dealt, resumed, edit rng)
   while not round.board.is_over() {
     view = round.view()
     if view.board.trick.cards.is_empty() {

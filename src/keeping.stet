@@ -13,6 +13,12 @@ pub type Keeper {
 
 pub fn Keeper.new(game: Game) -> Keeper { Keeper { finished: Record { game } } }
 
+// Returns the game that's saved under this name, and a keeper that goes on keeping it there.
+pub fn open(name: Str) -> (Record, Keeper) {
+  saved = Record.read(io.read(path_of(name)).utf8_lossy())
+  (saved, Keeper { finished: Record { game: saved.game }, name, is_written: true })
+}
+
 pub fn Keeper.finish_round(edit self, history: [Card]) { @finished.history.extend(history) }
 
 // The file that has the game as it stands, if any does.

@@ -291,3 +291,68 @@ test "whatever interrupts a write, the file is a whole save, and others are unto
     for name in ["a.tmp", ".a", "a~"] { expect read_file(name) == "Buy rice.\n" }
   })
 }
+
+fn expect_resumed(name: Str, input: Str, stdout: Str) {
+  expect run_command("--resume '{name}'", input: input) == CommandResult { stdout }
+}
+
+test "a resumed game goes on from its trick, and its cards can still be taken back" with scenarios {
+  with_game(() => {
+    write_file("My Game.txt", transcripts.my_game)
+    expect_resumed("My Game.txt", "undo\nundo\nundo\nB12\nS4\n", transcripts.my_game_resumed)
+    expect read_file("My Game.txt") == transcripts.my_game
+  })
+}
+
+test "a file may set up a position that the computer wouldn't have played to" with scenarios {
+  with_game(() => {
+    write_file("puzzle.txt", transcripts.puzzle)
+    expect_resumed("puzzle.txt", "unseen\nundo\nunseen\nquit\n", transcripts.puzzle_resumed)
+  })
+}
+
+test "a game is resumed at a computer's turn, in a later round, and once it's over" with scenarios {
+  second_round = "B11\nundo\nB9\nB11\nG8\nS1\nR2\nG9\nG12\nR7\nR8\nS6\nS10\nS12\n"
+  with_game(() => {
+    write_file("two.txt", transcripts.two_rounds)
+    expect_resumed("two.txt", "B10\nundo\nquit\n", transcripts.first_round_ended)
+    expect_resumed("two.txt", second_round, transcripts.second_round)
+
+    set_free_bytes(0)  // A finished game isn't written again.
+    expect_resumed("two.txt", "", transcripts.finished)
+  })
+}
+
+test "a bad file is named with its first bad line, and left alone" with scenarios {
+  text = "Tricks Before the Gong\nseed 7\nlevel normal\nrounds 4\nB12 B2 B9 B3\nS4 S7 R3 S2\n"
+  with_game(() => {
+    write_file("bad.txt", text)
+    expect run_command("--resume bad.txt") == CommandResult {
+      exit_code: 1,
+      stderr: "gong: bad.txt: line 6: a player has to follow suit\n",
+    }
+
+    expect read_file("bad.txt") == text
+
+    write_file("bad.txt", concat([heading, "B12 B2 B9 B3\nS4 ", [u8(0xff)]]))
+    expect run_command("--resume bad.txt").stderr.contains("line 6")
+  })
+}
+
+test "a file that can't be read is named" with scenarios {
+  name = each("missing.txt", "folder")
+  with_game(() => {
+    write_file("folder/a", heading)
+    run = run_command("--resume {name}")
+    expect run.exit_code == 1 and run.stdout == "" and run.stderr.contains(name)
+  })
+}
+
+test "a resumed game takes no other option, even at its default" with scenarios {
+  option = each("--level normal", "--rounds 4", "--seed 7", "--watch")
+  with_game(() => {
+    write_file("new.txt", "Tricks Before the Gong\nseed 7\nlevel normal\nrounds 4\n")
+    run = run_command("--resume new.txt {option}")
+    expect run.exit_code == 2 and run.stdout == ""
+  })
+}

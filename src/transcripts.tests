@@ -80,3 +80,330 @@ pub const my_game = """
   G3 G2
 
   """
+
+pub const my_game_resumed = """
+  Tricks Before the Gong (seed 7)
+
+  === Round 1 of 4 ===
+
+  Trick 3 of 12   (You 0, Sari 0, Wayan 1, Dewi 0)
+    . . .[o]. . . o . . . o . . . O   tempo 2, pot 1
+    Wayan plays G3. Tak-tak! The tempo quickens to 3.
+    Dewi plays G2. Dhung... The tempo slows to 2.
+  Your hand: B7 B11 | G8 G10 G12 | R1* R8 R9 R12 | S1*
+  At tempo 2, this trick stops 2 beats short of a gong.
+  Your turn. Follow Gambang: G8 G10 G12
+  You take back S4.
+
+  Trick 2 of 12   (You 0, Sari 0, Wayan 0, Dewi 0)
+    . .[.]o . . . o . . . o . . . O   tempo 3, pot 1
+  Your hand: B7 B11 | G8 G10 G12 | R1* R8 R9 R12 | S1* S4
+  At tempo 3, this trick sounds a small gong, for 1 trick.
+  Your turn. Lead any card.
+  You take back B12.
+
+  Trick 1 of 12   (You 0, Sari 0, Wayan 0, Dewi 0)
+    . . . o . . . o . . . o . . .[O]  tempo 2, pot 0
+  Your hand: B7 B11 B12 | G8 G10 G12 | R1* R8 R9 R12 | S1* S4
+  At tempo 2, this trick stops 2 beats short of a gong.
+  Your turn. Lead any card.
+  Nothing to take back in this round.
+  Your turn. Lead any card.
+    You play B12.
+    Sari plays B2. The drum holds the tempo at 2.
+    Wayan plays B9.
+    Dewi plays B3. Tak-tak! The tempo quickens to 3.
+    You win with B12. No gong, so the pot grows to 1.
+
+  Trick 2 of 12   (You 0, Sari 0, Wayan 0, Dewi 0)
+    . .[.]o . . . o . . . o . . . O   tempo 3, pot 1
+  Your hand: B7 B11 | G8 G10 G12 | R1* R8 R9 R12 | S1* S4
+  At tempo 3, this trick sounds a small gong, for 1 trick.
+  Your turn. Lead any card.
+    You play S4.
+    Sari plays S7.
+    Wayan plays S12.
+    Dewi plays S2. Dhung... The tempo slows to 2.
+    Wayan wins with S12. (gong) Wayan collects 1 trick, leaving 1 in the pot.
+
+  Trick 3 of 12   (You 0, Sari 0, Wayan 1, Dewi 0)
+    . . .[o]. . . o . . . o . . . O   tempo 2, pot 1
+    Wayan plays G3. Tak-tak! The tempo quickens to 3.
+    Dewi plays G2. Dhung... The tempo slows to 2.
+  Your hand: B7 B11 | G8 G10 G12 | R1* R8 R9 R12 | S1*
+  At tempo 2, this trick stops 2 beats short of a gong.
+  Your turn. Follow Gambang: G8 G10 G12
+  Your game is saved in My Game.txt. Goodbye!
+
+  """
+
+pub const puzzle = """
+  Tricks Before the Gong
+  seed 7
+  level normal
+  rounds 4
+  B7 B10 B4 B3
+  G11 G4 G5 G12
+  G10 G1 G6 G9
+  G8 R2 G7 G2
+
+  """
+
+pub const puzzle_resumed = """
+  Tricks Before the Gong (seed 7)
+
+  === Round 1 of 4 ===
+
+  Trick 5 of 12   (You 1, Sari 0, Wayan 0, Dewi 0)
+    . . . o . .[.]o . . . o . . . O   tempo 2, pot 3
+  Your hand: B11 B12 | R1* R8 R9 R12 | S1* S4
+  At tempo 2, this trick sounds a small gong, for 2 tricks.
+  Your turn. Lead any card.
+  The others hold:
+    B1* B2* B5 B6 B8 B9
+    G3*
+    R3* R4 R5 R6 R7 R10 R11
+    S2* S3* S5 S6 S7 S8 S9 S10 S11 S12
+  Sari has no Gambang.
+  Your turn. Lead any card.
+  You take back G8.
+
+  Trick 4 of 12   (You 1, Sari 0, Wayan 0, Dewi 0)
+    . . . o[.]. . o . . . o . . . O   tempo 1, pot 2
+  Your hand: B11 B12 | G8 | R1* R8 R9 R12 | S1* S4
+  At tempo 1, this trick stops 2 beats short of a gong.
+  Your turn. Lead any card.
+  The others hold:
+    B1* B2* B5 B6 B8 B9
+    G2* G3* G7
+    R2* R3* R4 R5 R6 R7 R10 R11
+    S2* S3* S5 S6 S7 S8 S9 S10 S11 S12
+  Your turn. Lead any card.
+  Your game is saved in puzzle.txt. Goodbye!
+
+  """
+
+pub const two_rounds = """
+  Tricks Before the Gong
+  seed 11
+  level easy
+  rounds 2
+  S12 S7 S1 S5
+  S11 S8 S2 B3
+  S10 G6 B8 R2
+  S9 B7 B1 G2
+  S6 G3 R7 G10
+  S4 B2 B6 B4
+  S3 G7 R5 B9
+  R3 R12 R1 B5
+  R8 R4 B11 G11
+  R9 R6 G1 G9
+  G12 G4 G8 G5
+
+  """
+
+pub const first_round_ended = """
+  Tricks Before the Gong (seed 11)
+
+  === Round 1 of 2 ===
+
+  Trick 12 of 12   (You 5, Sari 3, Wayan 0, Dewi 0)
+    . .[.]o . . . o . . . o . . . O   tempo 1, pot 3
+    Sari plays R10.
+    Wayan plays R11.
+    Dewi plays B12.
+  Your hand: B10
+  The last trick sounds the GREAT GONG, for 4 tricks.
+  Your turn. You have no Rebab, so play any card.
+    You play B10.
+    Wayan wins with R11. ((( GONG ))) Wayan collects 4 tricks, the whole pot.
+
+  This round: You 5, Sari 3, Wayan 4, Dewi 0
+  In all:     You 5, Sari 3, Wayan 4, Dewi 0
+
+  === Round 2 of 2 ===
+
+  Trick 1 of 12   (You 0, Sari 0, Wayan 0, Dewi 0)
+    . . . o . . . o . . . o . . .[O]  tempo 2, pot 0
+    Sari plays B7.
+    Wayan plays B1. Dhung... The tempo slows to 1.
+    Dewi plays B8.
+  Your hand: B9 B11 | G8 G9 G12 | R2* R7 R8 | S1* S6 S10 S12
+  At tempo 1, this trick stops 3 beats short of a gong.
+  Your turn. Follow Bonang: B9 B11
+  Nothing to take back in this round.
+  Your turn. Follow Bonang: B9 B11
+  Your game is saved in two.txt. Goodbye!
+
+  """
+
+pub const second_round = """
+  Tricks Before the Gong (seed 11)
+  In all:     You 5, Sari 3, Wayan 4, Dewi 0
+
+  === Round 2 of 2 ===
+
+  Trick 1 of 12   (You 0, Sari 0, Wayan 0, Dewi 0)
+    . . . o . . . o . . . o . . .[O]  tempo 2, pot 0
+    Sari plays B7.
+    Wayan plays B1. Dhung... The tempo slows to 1.
+    Dewi plays B8.
+  Your hand: B9 B11 | G8 G9 G12 | R2* R7 R8 | S1* S6 S10 S12
+  At tempo 1, this trick stops 3 beats short of a gong.
+  Your turn. Follow Bonang: B9 B11
+    You play B11.
+    You win with B11. No gong, so the pot grows to 1.
+
+  Trick 2 of 12   (You 0, Sari 0, Wayan 0, Dewi 0)
+   [.]. . o . . . o . . . o . . . O   tempo 1, pot 1
+  Your hand: B9 | G8 G9 G12 | R2* R7 R8 | S1* S6 S10 S12
+  At tempo 1, this trick stops 2 beats short of a gong.
+  Your turn. Lead any card.
+  You take back B11.
+
+  Trick 1 of 12   (You 0, Sari 0, Wayan 0, Dewi 0)
+    . . . o . . . o . . . o . . .[O]  tempo 2, pot 0
+    Sari plays B7.
+    Wayan plays B1. Dhung... The tempo slows to 1.
+    Dewi plays B8.
+  Your hand: B9 B11 | G8 G9 G12 | R2* R7 R8 | S1* S6 S10 S12
+  At tempo 1, this trick stops 3 beats short of a gong.
+  Your turn. Follow Bonang: B9 B11
+    You play B9.
+    You win with B9. No gong, so the pot grows to 1.
+
+  Trick 2 of 12   (You 0, Sari 0, Wayan 0, Dewi 0)
+   [.]. . o . . . o . . . o . . . O   tempo 1, pot 1
+  Your hand: B11 | G8 G9 G12 | R2* R7 R8 | S1* S6 S10 S12
+  At tempo 1, this trick stops 2 beats short of a gong.
+  Your turn. Lead any card.
+    You play B11.
+    Sari plays B3. Tak-tak! The tempo quickens to 3.
+    Wayan plays B5.
+    Dewi plays B2. Dhung... The tempo slows to 2.
+    You win with B11. No gong, so the pot grows to 2.
+
+  Trick 3 of 12   (You 0, Sari 0, Wayan 0, Dewi 0)
+    . .[.]o . . . o . . . o . . . O   tempo 2, pot 2
+  Your hand: G8 G9 G12 | R2* R7 R8 | S1* S6 S10 S12
+  At tempo 2, this trick sounds a small gong, for 2 tricks.
+  Your turn. Lead any card.
+    You play G8.
+    Sari plays G1. Dhung... The tempo slows to 1.
+    Wayan plays G7.
+    Dewi plays G11.
+    Dewi wins with G11. (gong) Dewi collects 2 tricks, leaving 1 in the pot.
+
+  Trick 4 of 12   (You 0, Sari 0, Wayan 0, Dewi 2)
+    . . .[o]. . . o . . . o . . . O   tempo 1, pot 1
+    Dewi plays S8.
+  Your hand: G9 G12 | R2* R7 R8 | S1* S6 S10 S12
+  At tempo 1, this trick stops 3 beats short of a gong.
+  Your turn. Follow Saron: S1* S6 S10 S12
+    You play S1. The drum holds the tempo at 1.
+    Sari plays S5.
+    Wayan plays S3. Tak-tak! The tempo quickens to 3.
+    Dewi wins with S8. No gong, so the pot grows to 2.
+
+  Trick 5 of 12   (You 0, Sari 0, Wayan 0, Dewi 2)
+    . . . o . .[.]o . . . o . . . O   tempo 3, pot 2
+    Dewi plays R6.
+  Your hand: G9 G12 | R2* R7 R8 | S6 S10 S12
+  At tempo 3, this trick sounds a small gong, for 2 tricks.
+  Your turn. Follow Rebab: R2* R7 R8
+    You play R2. Dhung... The tempo slows to 2.
+    Sari plays R9.
+    Wayan plays S2. The drum holds the tempo at 2.
+    Sari wins with R9. (gong) Sari collects 2 tricks, leaving 1 in the pot.
+
+  Trick 6 of 12   (You 0, Sari 2, Wayan 0, Dewi 2)
+    . . . o . . .[o]. . . o . . . O   tempo 2, pot 1
+    Sari plays B6.
+    Wayan plays B10.
+    Dewi plays R5.
+  Your hand: G9 G12 | R7 R8 | S6 S10 S12
+  At tempo 2, this trick stops 2 beats short of a gong.
+  Your turn. You have no Bonang, so play any card.
+    You play G9.
+    Wayan wins with B10. No gong, so the pot grows to 2.
+
+  Trick 7 of 12   (You 0, Sari 2, Wayan 0, Dewi 2)
+    . . . o . . . o .[.]. o . . . O   tempo 2, pot 2
+    Wayan plays G5.
+    Dewi plays R1. Dhung... The tempo slows to 1.
+  Your hand: G12 | R7 R8 | S6 S10 S12
+  At tempo 1, this trick stops 1 beat short of a gong.
+  Your turn. Follow Gambang: G12
+    You play G12.
+    Sari plays G2. Tak-tak! The tempo quickens to 2.
+    You win with G12. (gong) You collect 2 tricks, leaving 1 in the pot.
+
+  Trick 8 of 12   (You 2, Sari 2, Wayan 0, Dewi 2)
+    . . . o . . . o . . .[o]. . . O   tempo 2, pot 1
+  Your hand: R7 R8 | S6 S10 S12
+  At tempo 2, this trick stops 2 beats short of a gong.
+  Your turn. Lead any card.
+    You play R7.
+    Sari plays R10.
+    Wayan plays G10.
+    Dewi plays R3. Tak-tak! The tempo quickens to 3.
+    Sari wins with R10. No gong, so the pot grows to 2.
+
+  Trick 9 of 12   (You 2, Sari 2, Wayan 0, Dewi 2)
+    . . . o . . . o . . . o . .[.]O   tempo 3, pot 2
+    Sari plays R12.
+    Wayan plays B12.
+    Dewi plays R4.
+  Your hand: R8 | S6 S10 S12
+  At tempo 3, this trick sounds the GREAT GONG, for 3 tricks.
+  Your turn. Follow Rebab: R8
+    You play R8.
+    Sari wins with R12. ((( GONG ))) Sari collects 3 tricks, the whole pot.
+
+  Trick 10 of 12   (You 2, Sari 5, Wayan 0, Dewi 2)
+    . . . o . . . o . . . o . . .[O]  tempo 3, pot 0
+    Sari plays B4.
+    Wayan plays G4.
+    Dewi plays R11.
+  Your hand: S6 S10 S12
+  At tempo 3, this trick stops 1 beat short of a gong.
+  Your turn. You have no Bonang, so play any card.
+    You play S6.
+    Sari wins with B4. No gong, so the pot grows to 1.
+
+  Trick 11 of 12   (You 2, Sari 5, Wayan 0, Dewi 2)
+    . .[.]o . . . o . . . o . . . O   tempo 3, pot 1
+    Sari plays G3. The drum holds the tempo at 3.
+    Wayan plays G6.
+    Dewi plays S4.
+  Your hand: S10 S12
+  At tempo 3, this trick sounds a small gong, for 1 trick.
+  Your turn. You have no Gambang, so play any card.
+    You play S10.
+    Wayan wins with G6. (gong) Wayan collects 1 trick, leaving 1 in the pot.
+
+  Trick 12 of 12   (You 2, Sari 5, Wayan 1, Dewi 2)
+    . . .[o]. . . o . . . o . . . O   tempo 3, pot 1
+    Wayan plays S11.
+    Dewi plays S9.
+  Your hand: S12
+  The last trick sounds the GREAT GONG, for 2 tricks.
+  Your turn. Follow Saron: S12
+    You play S12.
+    Sari plays S7.
+    You win with S12. ((( GONG ))) You collect 2 tricks, the whole pot.
+
+  This round: You 4, Sari 5, Wayan 1, Dewi 2
+  In all:     You 9, Sari 8, Wayan 5, Dewi 2
+
+  You win the game with 9 tricks.
+
+  """
+
+pub const finished = """
+  Tricks Before the Gong (seed 11)
+  In all:     You 9, Sari 8, Wayan 5, Dewi 2
+
+  You win the game with 9 tricks.
+
+  """
