@@ -1,8 +1,9 @@
 // These tests run the real main on a simulated machine.
+import random
 import server/scenarios {
   CommandResult, HostProcess, main_host, read_file, run_command, start_command, write_file,
 }
-import ./cards
+import ./cards { Card }
 import ./referee
 import ./transcripts
 
@@ -354,5 +355,85 @@ test "a resumed game takes no other option, even at its default" with scenarios 
     write_file("new.txt", "Tricks Before the Gong\nseed 7\nlevel normal\nrounds 4\n")
     run = run_command("--resume new.txt {option}")
     expect run.exit_code == 2 and run.stdout == ""
+  })
+}
+
+// What was printed from the latest trick's heading on, up to the prompt.
+fn latest_trick(output: Str) -> Text {
+  trick = output.split_text("\nTrick ").last() else panic("nothing was printed")
+  trick.trim_suffix("You leave the game unfinished. Goodbye!\n")
+}
+
+// The cards that you're offered at the latest prompt.
+fn offered(trick: Str) -> List<Text> {
+  list = trick.cut_text("Follow ").1 else trick.cut_text("Your hand: ").1 else panic("no prompt")
+  list.lines()[0]
+    .words()
+    .filter_map(word => Card.parse(word.trim_suffix("*")).map(card => "{card}"))
+}
+
+test "however a game is resumed and taken back, it's the game that's played straight through" (
+  seed: u64,
+) with scenarios {
+  options = "--level easy --rounds 2 --seed {seed}"
+  with_game(() => {
+    var rng = random.new(seed), kept = List<Text>(), running = start_command(options)
+    _ = reply_to(running, "save a")
+    var shown = latest_trick(running.stdout()).cut_text("Saved to").0 + ""
+    while kept.size < 24 {
+      match rng.below(6) {
+        0 => {
+          running.signal(:kill)
+          _ = running.wait_for_exit(1s)
+          running = start_command("--resume a")
+          scenarios.wait(1s)
+          expect latest_trick(running.stdout()) == shown
+        }
+        1 if kept.size % 12 == 0 => expect reply_to(running, "undo").starts_with("Nothing to")
+        1 => {
+          card = kept.pop() else panic("a card was played in this round")
+          reply = reply_to(running, "undo")
+          shown = latest_trick(reply)
+          expect reply == "You take back {card}.\n\nTrick {shown}"
+          expect shown == latest_trick(run_command(options, input: kept.join("\n")).stdout)
+        }
+        else => {
+          card = rng.choice(offered(shown)) else panic("no card was offered")
+          kept.push(card)
+          _ = reply_to(running, card)
+          shown = latest_trick(running.stdout())
+        }
+      }
+    }
+
+    straight = run_command(options, input: "save b\n{kept.join("\n")}").stdout
+    expect running.exit_code() == 0 and read_file("a") == read_file("b")
+    expect shown.cut_text("  You play").1 == latest_trick(straight).cut_text("  You play").1
+  })
+}
+
+test "a game goes on in the same way from wherever its file stops" with scenarios {
+  options = "--level easy --rounds 3 --seed 5"
+  with_game(() => {
+    whole = run_command(options, input: "save whole\n" + every_card(36)).stdout
+    played = referee.cards_in(whole)
+    yours = whole.lines().filter_map(line => line.strip_prefix("  You play ")?.cut('.').0)
+    straight = run_command(options, input: yours.join("\n")).stdout
+    for count in 0..played.size {
+      tricks = played[..count].chunks(4).map(trick => trick.join(" ") + "\n").join("")
+      write_file("a", "Tricks Before the Gong\nseed 5\nlevel easy\nrounds 3\n{tricks}")
+      current = played[count - count % 4..count]
+      yours_played = count / 4 + Int(current.has("{yours[count / 4]}"))
+      resumed = run_command("--resume a", input: yours[yours_played..].join("\n")).stdout
+
+      expect read_file("a") == read_file("whole")
+      totals = straight.lines().filter(line => line.starts_with("In all:")).first_items(count / 48)
+      opening = ["Tricks Before the Gong (seed 5)"] + totals.last_items(1)
+      expect resumed.starts_with(
+        "{opening.join("\n")}\n\n=== Round {count / 48 + 1} of 3 ===\n\nTrick {count % 48 / 4 + 1} of"
+      )
+      expect referee.cards_in(resumed) == played[count - count % 4..]
+      expect resumed.lines().last_items(4) == straight.lines().last_items(4)
+    }
   })
 }

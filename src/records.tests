@@ -97,8 +97,9 @@ test "a damaged file is refused no earlier than the damage, or is read just as i
   at: u8,
   damage: List<u8>,
 ) {
+  removed = each(0, 1, 4)
   whole = random_record(seed, :easy, 96).write()
-  text = concat([whole[..at], damage, whole[Int(at) + 1..]]).utf8_lossy()
+  text = concat([whole[..at], damage, whole[Int(at) + removed..]]).utf8_lossy()
   record = Record.read(text) catch bad {
     expect bad.number > whole[..at].count("\n")
     return
