@@ -49,6 +49,19 @@ pub fn Game.play(self, resumed: List<Card>?, edit keeper: Keeper) {
       and round.board.turn() == Game.play_round.calls.size % 4
   }
 
+  // Each round is given its own share of the resumed cards, and the random numbers that the one
+  // before it left.
+  claim before Game.play_round(_, _, played, _, _, numbers) {
+    saved = resumed else []
+    first = min(48 * Game.play_round.calls.size, saved.size)
+    played == saved[first..min(first + 48, saved.size)]
+      and if Game.play_round called {
+        last Game.play_round(_, _, _, _, _, left) returned _ and numbers == left
+      } else {
+        numbers == random.stream(@seed, 1)
+      }
+  }
+
   // The game is judged on what each player collected in its rounds, so no trick is lost there.
   claim before display.verdict(_, totals) {
     totals.sum() == 12 * @round_count and every seat in 0..seat_count {
@@ -95,6 +108,27 @@ pub fn Game.play(self, resumed: List<Card>?, edit keeper: Keeper) {
   Console.print("\n{display.verdict(@players, totals)}")
 }
 
+// The round, and the computer players' random numbers, once these cards have been played straight
+// through from the deal. A computer player thinks once before each of its cards.
+spec fn Game.straight(self, dealt: Round, rng_at_deal: Rng, history: [Card]) -> (Round, Rng) {
+  card = history.last() else return (dealt, rng_at_deal)
+  before = @straight(dealt, rng_at_deal, history[..history.size - 1])
+  @after_card(before.0, before.1, card)
+}
+
+// One step of that. Only claims call it.
+fn Game.after_card(self, take round: Round, take rng: Rng, card: Card) -> (Round, Rng) {
+  if round.board.trick.allows(round.hand(), card) {
+    if @players[round.board.turn()] is not :you {
+      _ = computer.choose_card(round.view(), @level.samples, edit rng)
+    }
+
+    _ = round.play(card)
+  }
+
+  (round, rng)
+}
+
 fn Game.play_round(
   self,
   dealt: Round,
@@ -103,7 +137,7 @@ fn Game.play_round(
   edit input: io.Reader,
   edit rng: Rng,
 ) -> Scores {
-  proved require not dealt.board.is_over()
+  proved require dealt.board.plays.is_empty()
   claim if succeeds { result.sum() == 12 }
   claim if succeeds {
     (last Game.play_card(_, after, _) returned _ and result == after.board.tally.scores)
@@ -133,9 +167,43 @@ fn Game.play_round(
   claim before human.choose_move(_, view) { @players[view.board.turn()] is :you }
   claim before computer.choose_card(view, _, _) { @players[view.board.turn()] is not :you }
 
+  // Whatever was resumed or taken back, each choice is made just as it would have been if the cards
+  // on the board had been played straight through. The next round starts from there too.
+  claim before human.choose_move(_, view) {
+    view == @straight(dealt, old rng, view.board.played_cards()).0.view()
+  }
+
+  claim before computer.choose_card(view, _, numbers) {
+    (round, expected) = @straight(dealt, old rng, view.board.played_cards())
+    view == round.view() and numbers == expected
+  }
+
+  claim if succeeds and @players.has(:you) {
+    last Keeper.finish_round(_, history) returned _
+      and result == @straight(dealt, old rng, history).0.board.tally.scores
+      and rng == @straight(dealt, old rng, history).1
+  }
+
+  // The only cards that are replayed are the resumed ones, and those that you didn't take back.
+  claim before Game.replay(_, _, history) {
+    if human.choose_move called {
+      last human.choose_move(_, view) returned :take_back(kept)
+        and history == view.board.played_cards()[..kept]
+    } else {
+      history == resumed
+    }
+  }
+
+  // Before each of your turns, the keeper is given the cards that have led to it.
+  claim before human.choose_move(_, view) {
+    last Keeper.update(_, current) returned _ and current == view.board.played_cards()
+  }
+
   rng_at_deal = rng
   var round = @replay(dealt, resumed, edit rng)
   while not round.board.is_over() {
+    invariant (round, rng) == @straight(dealt, rng_at_deal, round.board.played_cards())
+
     view = round.view()
     if view.board.trick.cards.is_empty() {
       Console.print(display.trick_heading(@players, view.board))
@@ -168,8 +236,14 @@ fn Game.play_round(
 
 // Plays these cards from the deal, and shows only those of a trick that they leave unfinished.
 fn Game.replay(self, take round: Round, history: [Card], edit rng: Rng) -> Round {
+  claim (result, rng) == @straight(old round, old rng, history)
+  claim result.board.played_cards() == (old round).board.played_cards() + history
+
   shown_from = history.size - history.size % seat_count
   for at, card in history {
+    invariant (round, rng) == @straight(old round, old rng, history[..at])
+    invariant round.board.played_cards() == (old round).board.played_cards() + history[..at]
+
     if not round.board.trick.allows(round.hand(), card) { panic("a history has only legal cards") }
 
     // A computer player thinks again, though its card is known. That uses up the random numbers
