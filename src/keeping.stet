@@ -51,6 +51,23 @@ pub fn Keeper.update(edit self, current: [Card]) {
 }
 
 fn Keeper.write(edit self, name: Str, current: [Card]) {
+  // Both of these calls write a file whole or not at all, and `save_new` never replaces one.
+  claim never uses files except [files.read, io.save, io.save_new]
+
+  // The only file that's ever replaced is the one that the game is kept in.
+  claim before io.save(path) { old @name == name and path.bytes == path_of(name).bytes }
+  claim before io.save_new(path) { path.bytes == path_of(name).bytes }
+
+  // A name only becomes the game's, and the game is only called saved, once it's been written
+  // there.
+  claim if succeeds {
+    @name == name and @is_written and (io.save returned _ or io.save_new returned _)
+  }
+
+  claim if fails {
+    @name == old @name and @is_written == (old @is_written and @name != name)
+  }
+
   text = Record { ..@finished, history: @finished.history + current }.write()
   path = path_of(name)
   if @name == name {

@@ -22,6 +22,9 @@ Options is cli.Cli { level as "--level" }
 // A fresh seed is short enough to type in again.
 const fresh_seed_count = 1_000_000_000
 
+// No file is changed but by saving the game.
+claim never uses files except [files.read, Keeper.write]
+
 fn farewell(keeper: Keeper) -> Text {
   name = keeper.saved_in() else return "You leave the game unfinished. Goodbye!"
   "Your game is saved in {name}. Goodbye!"

@@ -34,11 +34,19 @@ const heading_size = 4
 
 // Reads a saved game, and plays its cards to check them. Fails with its first bad line.
 pub fn Record.read(text: Str) -> Record {
+  // Every card that's accepted has been played in a round, which takes only legal ones.
+  claim if succeeds { result.history.size == Round.play.calls.size }
+  claim if succeeds { result.history.size <= 48 * result.game.round_count }
+
   lines = text.trim_prefix("\u{feff}").lines()  // Some editors begin with a byte-order mark.
   game = read_heading(lines)
   var record = Record { game }, dealer = game.dealer()
   var round = Round.deal(0, edit dealer), dealt_count = 1
   for at in heading_size..lines.size {
+    invariant record.history.size == 48 * (dealt_count - 1) + round.board.plays.size
+    invariant record.history.size == Round.play.calls.size
+    invariant record.game == game and dealt_count <= game.round_count
+
     number = at + 1
     if round.board.is_over() {
       if dealt_count == game.round_count { fail BadLine { number, problem: :game_over } }
@@ -49,6 +57,9 @@ pub fn Record.read(text: Str) -> Record {
     trick = read_trick(lines[at], number == lines.size)
       else fail BadLine { number, problem: :not_a_trick }
     for card in trick {
+      invariant record.history.size == 48 * (dealt_count - 1) + round.board.plays.size
+      invariant record.history.size == Round.play.calls.size and record.game == game
+
       if not round.board.trick.allows(round.hand(), card) {
         fail BadLine {
           number,
