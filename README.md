@@ -7,9 +7,10 @@ players, and tricks wait in a pot until one lands on a gong.
     tmp/main                            # four rounds
     tmp/main --level hard --rounds 1    # the levels are easy, normal and hard
     tmp/main --watch --seed 1           # watch four computer players
+    tmp/main --resume game.txt          # go on with a saved game
 
-Type a card, such as `S7`, or `hint`, `unseen`, `rules`, `help` or `quit`. Here is the second trick
-of `tmp/main --seed 7`, if you type `B12` and then `S4`:
+Type a card, such as `S7`, or `hint`, `unseen`, `undo`, `save NAME`, `rules`, `help` or `quit`. Here is
+the second trick of `tmp/main --seed 7`, if you type `B12` and then `S4`:
 
     Trick 2 of 12   (You 0, Sari 0, Wayan 0, Dewi 0)
       . .[.]o . . . o . . . o . . . O   tempo 3, pot 1
@@ -37,8 +38,29 @@ depending on the level. It plays each one out by a rule of thumb, and picks the 
 `hint` does the same for you, with 1,000 deals. Its numbers suppose that everyone, including you,
 plays the rest of the round by that rule of thumb.
 
+## Taking back, saving and resuming
+`undo` takes back your last card and everything played since, as often as you like within a round.
+
+`save NAME` writes the game to a new file, and from then on updates it before each of your turns and
+at the game's end. `--resume NAME` goes on with it, and keeps it in the same file. The file has four
+lines of heading, and then every card played, a trick to a line. Only the last line may be short.
+
+    Tricks Before the Gong
+    seed 7
+    level normal
+    rounds 4
+    B12 B2 B9 B3
+    S4 S7 S12 S2
+    G3 G2
+
+You can write one by hand to set up a position, with any legal card for any player, and stop at
+anyone's turn. A file that breaks the form or the rules is refused with its first bad line.
+
+To resume, the computer players think through their earlier turns again, so that they go on as they
+would have. That takes about 0.15 s for each round at the hard level.
+
 ## What's proved
-In every round, whether it's real or one that a computer player imagines:
+In every round, whether it's real, read from a file, or one that a computer player imagines:
 - Each of the 48 cards is in exactly one hand, or has been played once.
 - Every player plays only cards that they hold, and follows suit when they can. The rule that judges
   a card allows every other play.
@@ -58,8 +80,8 @@ In a game:
   and each starts on the great gong's beat at tempo 2, with an empty pot.
 - Once your line has been read as a legal card, it isn't refused. The game only takes you to have left
   if a line is read as `quit`, or your input ends.
-- The card that's played is the one that its player chose.
-- Each card is announced under its player's name. Each trick is announced with the winner, the card,
+- Each new card that's played is the one that its player chose.
+- Each new card is announced under its player's name. Each new trick is announced with the winner, the card,
   the gong and the payout that were scored. That covers the values, and their wording is only tested.
 - The totals that the game is judged on are the sums of its rounds' scores, and the seats that are
   picked to win are just those with the most. The line that names them is only tested.
@@ -68,10 +90,25 @@ In a game:
 - What a player is given to choose a card from is the same however the other hands are shared out.
   A computer player gets just that, its level and some random numbers, and can read no input or file.
 
+When you take back, save and resume:
+- A card is only taken back if a line is read as `undo`, and it's the last that you played.
+- Every player chooses from just the position, and a computer player with just the random numbers,
+  that playing the remaining cards straight through would have given. A round ends as it would
+  have, too. That starts from the cards that were read: writing and reading the file's text is only tested.
+- No file can give a position that the rules forbid, since each card is checked as it's played. That a
+  bad file is refused before the game starts, and a good one accepted, is only tested.
+- A save changes files only by the library's two all-or-nothing writes. The one that can replace a
+  file is only used on the name that the game is kept under. A save under another name only moves the
+  game there once it has succeeded.
+
 ## What's only tested
 - What's printed. A separate referee replays whole games, and checks each line from the first round's
   heading on: the cycle, your hand, the stakes, the prompts, why a card is refused, `unseen`, each card,
   each trick's winner, the scores and the verdict. Hints and help are checked by examples.
+- What `undo`, `save` and `--resume` print, and what's in the file. Games that are resumed and taken
+  back at random, or resumed after each of their cards, are compared with ones played straight through.
+- That a kill, a power cut or a failing disk leaves the earlier save or the new one, and that only one
+  of two games gets a name that both ask for. Those run on a simulated disk.
 - Reading what you type, and the exit codes.
 - That the same seed, level and cards from you give the same game, with or without hints.
 - That the shuffle favors no seat, and that every possible deal is as likely to be sampled.
