@@ -1,15 +1,10 @@
 # Notes
 
 ## Open questions
-Where the ticket on saving could be read two ways, this is how it was read.
-
-- **How closely must a hand-written file keep to the form?** Closely: cards are in capitals, with no
-  `*` and one space between them, and no line is blank. Lines may end in CR LF, and the last needn't
-  end at all.
-- **Is `./game.txt` the name that `game.txt` is kept under?** No. Names are compared as they're
-  spelled, so it's refused as one that already exists.
-- **What if something else changes the kept file during a game?** The name belongs to the game, so the
-  next update replaces whatever is there. Of two runs that resume one file, the last to write wins.
+- **Is a wait acceptable after changing the level in a very long game?** It was taken to be. A file has
+  one level, and rule 9 still has to hold, so the computer players think through the whole game again
+  at the new level, as they would on resuming it. That takes about 0.15 s for each round so far at
+  the hard level. Avoiding it would take a new form of file, or different play from today's.
 
 ## Rules that must always hold
 1. A player who has a card of the suit that was led must play one, and any other play is allowed.
@@ -21,10 +16,13 @@ Where the ticket on saving could be read two ways, this is how it was read.
 7. A computer player never sees another player's hand.
 8. In a round, real or imagined, each of the 48 cards is in exactly one hand or has been played once.
 9. However you save, resume and take back, you get just the game that you'd have had by playing,
-   straight through, the cards that you didn't take back.
+   straight through, the cards that you didn't take back, each at the level that it was played at.
 10. No file can put a game in a position that the rules forbid.
 11. Saving never damages another file, and an interrupted write leaves the earlier save or the new
     one, whole.
+12. Changing the level never changes a hand, a card that's been played or a score.
+13. A game whose level is never changed plays as it did before there was a `level` command, and saves
+    from then still open.
 
 ## Other rules
 - Each round starts on the great gong's beat, at tempo 2, with an empty pot.
@@ -46,14 +44,23 @@ Where the ticket on saving could be read two ways, this is how it was read.
   in the round, it prints `Nothing to take back in this round.`
 - `save` takes any path, and makes no folders. It refuses a missing name, a name that it can't write,
   and one that anything else has, even a folder, a broken link or this game's earlier save.
-- A failed update prints `Couldn't save to NAME.` just before your hand, or before the verdict. It's
-  tried again at your next turn.
+- A game's file is known by its name as it's spelled, so `./game.txt` is taken while the game is kept
+  in `game.txt`. An update replaces whatever is there, so of two runs on one file, the last to write wins.
+- A failed update prints `Couldn't save to NAME.` just before your hand, before the verdict, or after
+  `The level is now hard.` It's tried again at your next turn.
 - Leaving says that the game is saved unless the latest write to its file failed, whether that was an
   update or a `save` to the same name. A failed `save` to another name doesn't count.
 - A resumed game shows the title, the latest totals, the round's heading and the current trick. A
   finished one shows the title, the totals and the verdict, and its file isn't written.
 - `--resume` with `--seed`, `--level`, `--rounds` or `--watch` is a wrong option, even at the default.
+- In a file, cards are in capitals, with no `*` and one space between them, and no line is blank. Lines
+  may end in CR LF, and the last needn't end at all.
 - A file that's refused exits with 1, and standard error names it and its first bad line. A short line
   that isn't the last is itself the bad one, and so is a line of the heading that's missing.
 - A computer player's cards in a file stand, whatever it would have chosen, until you take back a card
   of yours that came before them. From there it chooses for itself.
+- `level hard` prints `The level is now hard.` and updates the game's file, even if that was the level
+  already. `level` alone prints `The level is hard.`, and with any other words,
+  `Type level and easy, normal or hard.` Each asks again.
+- The computer's next cards depend on the seed, the cards so far and the present level, and not on
+  what the level was before. So changing it and changing it back, with no card between, does nothing.
