@@ -12,7 +12,16 @@ pub type Quit {}
 // To take back a card is to go back to when just `kept` of the round's cards had been played.
 pub type Move = play(Card) | take_back(kept: Size)
 
-type Command = play(Card) | hint | unseen | undo | save(name: Text) | rules | help | quit
+type Command =
+  | play(Card)
+  | hint
+  | unseen
+  | undo
+  | save(name: Text)
+  | show_level
+  | rules
+  | help
+  | quit
 
 const hint_samples = 1000
 
@@ -53,6 +62,7 @@ fn parse_command(line: [u8]) -> Command? {
     "hint" => :hint
     "unseen" => :unseen
     "undo" => :undo
+    "level" => :show_level
     "rules" => :rules
     "help" | "?" | "" => :help
     "quit" | "q" => :quit
@@ -122,6 +132,7 @@ pub fn choose_move(
         Console.print("Nothing to take back in this round.")
       }
       :save(name) => Console.print(keeper.save_as(name, view.board.history()))
+      :show_level => Console.print("The level is {keeper.level().name}.")
       :rules => Console.print(rules)
       :help => Console.print(help)
       :quit => fail Quit {}

@@ -2,7 +2,7 @@
 import io
 import system
 import ./cards { Card }
-import ./game { Game }
+import ./game { Game, Level }
 import ./records { Record }
 
 pub type Keeper {
@@ -20,6 +20,8 @@ pub fn open(name: Str) -> (Record, Keeper) {
 }
 
 pub fn Keeper.finish_round(edit self, history: [Card]) { @finished.history.extend(history) }
+
+pub fn Keeper.level(self) -> Level { @finished.game.level }
 
 // The file that has the game as it stands, if any does.
 pub fn Keeper.saved_in(self) -> Text? {

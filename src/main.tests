@@ -437,3 +437,12 @@ test "a game goes on in the same way from wherever its file stops" with scenario
     }
   })
 }
+
+test "level alone names the level, whether it came from the options or a file" with scenarios {
+  (options, level) = each(("", "normal"), ("--level hard", "hard"), ("--resume a", "easy"))
+  with_game(() => {
+    write_file("a", heading.replace("normal", "easy"))
+    expect run_command(options, input: " Level \n").stdout
+      .contains("Lead any card.\nThe level is {level}.\nYour turn. Lead any card.\n")
+  })
+}
