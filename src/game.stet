@@ -75,6 +75,7 @@ pub fn Game.play(self, resumed: List<Card>?, edit keeper: Keeper) {
   history = resumed else []
   finished_count = history.size / cards_per_round
 
+  var current = self  // A round may change its level.
   var dealer = @dealer(), rng = random.stream(@seed, 1)
   var totals: Scores = [0; seat_count], input = io.stdin()
   for index in 0..@round_count {
@@ -92,7 +93,7 @@ pub fn Game.play(self, resumed: List<Card>?, edit keeper: Keeper) {
       []
     }
 
-    scores = @play_round(dealt, played, edit keeper, edit input, edit rng)
+    scores = current.play_round(dealt, played, edit keeper, edit input, edit rng)
     for seat, score in scores { totals[seat] += score }
 
     if is_shown {
@@ -130,7 +131,7 @@ fn Game.after_card(self, take round: Round, take rng: Rng, card: Card) -> (Round
 }
 
 fn Game.play_round(
-  self,
+  edit self,
   dealt: Round,
   resumed: [Card],
   edit keeper: Keeper,
@@ -149,7 +150,7 @@ fn Game.play_round(
 
   // The card that's played is the one that its player has just chosen, in this very position.
   claim before Game.play_card(_, now, card) {
-    if @players[now.board.turn()] is :you {
+    if (old @players)[now.board.turn()] is :you {
       last human.choose_move(_, view) returned :play(chosen)
         and view == now.view()
         and chosen == card
@@ -161,20 +162,20 @@ fn Game.play_round(
   }
 
   // A computer player imagines as many deals as its level says.
-  claim before computer.choose_card(_, samples, _) { samples == @level.samples }
+  claim before computer.choose_card(_, samples, _) { samples == old @level.samples }
 
   // You're only asked to choose from your own hand, and no computer player is given it.
-  claim before human.choose_move(_, view) { @players[view.board.turn()] is :you }
-  claim before computer.choose_card(view, _, _) { @players[view.board.turn()] is not :you }
+  claim before human.choose_move(_, view) { (old @players)[view.board.turn()] is :you }
+  claim before computer.choose_card(view, _, _) { (old @players)[view.board.turn()] is not :you }
 
   // Whatever was resumed or taken back, each choice is made just as it would have been if the cards
   // on the board had been played straight through. The next round starts from there too.
   claim before human.choose_move(_, view) {
-    view == @straight(dealt, old rng, view.board.played_cards()).0.view()
+    view == (old self).straight(dealt, old rng, view.board.played_cards()).0.view()
   }
 
   claim before computer.choose_card(view, _, numbers) {
-    (round, expected) = @straight(dealt, old rng, view.board.played_cards())
+    (round, expected) = (old self).straight(dealt, old rng, view.board.played_cards())
     view == round.view() and numbers == expected
   }
 
@@ -199,7 +200,7 @@ fn Game.play_round(
     last Keeper.update(_, current) returned _ and current == view.board.played_cards()
   }
 
-  rng_at_deal = rng
+  var rng_at_deal = rng
   var round = @replay(dealt, resumed, edit rng)
   while not round.board.is_over() {
     invariant (round, rng) == @straight(dealt, rng_at_deal, round.board.played_cards())
@@ -211,11 +212,22 @@ fn Game.play_round(
 
     player = @players[view.board.turn()]
     card = if player is :you {
-      keeper.update(view.board.history())
-      match human.choose_move(@players, view, edit keeper, edit input) {
+      history = view.board.history()
+      keeper.update(history)
+      move = human.choose_move(@players, view, edit keeper, edit input)
+
+      // A file has just one level, and a resumed game thinks through all of its cards at that one.
+      // So this game does too, or the two would go on with different random numbers.
+      if keeper.level() != @level {
+        @level = keeper.level()
+        rng_at_deal = @rethink(keeper.finished.history)
+        rng = rng_at_deal
+        _ = @replay(dealt, history, edit rng, is_quiet: true)
+      }
+
+      match move {
         :play(chosen) => chosen
         :take_back(kept) => {
-          history = view.board.history()
           Console.print("You take back {history[kept]}.")
           rng = rng_at_deal
           round = @replay(dealt, history[..kept], edit rng)
@@ -234,12 +246,29 @@ fn Game.play_round(
   round.board.tally.scores
 }
 
-// Plays these cards from the deal, and shows only those of a trick that they leave unfinished.
-fn Game.replay(self, take round: Round, history: [Card], edit rng: Rng) -> Round {
+// The computer players' random numbers, once they've thought through these whole rounds again.
+fn Game.rethink(self, finished: [Card]) -> Rng {
+  var dealer = @dealer(), rng = random.stream(@seed, 1)
+  for index in 0..finished.size / cards_per_round {
+    dealt = Round.deal(index % seat_count, edit dealer)
+    _ = @replay(dealt, finished[index * cards_per_round..][..cards_per_round], edit rng)
+  }
+
+  rng
+}
+
+// Plays these cards from the deal. Unless it's quiet, it shows a trick that they leave unfinished.
+fn Game.replay(
+  self,
+  take round: Round,
+  history: [Card],
+  edit rng: Rng,
+  is_quiet: Bool = false,
+) -> Round {
   claim (result, rng) == @straight(old round, old rng, history)
   claim result.board.played_cards() == (old round).board.played_cards() + history
 
-  shown_from = history.size - history.size % seat_count
+  shown_from = if is_quiet { history.size } else { history.size - history.size % seat_count }
   for at, card in history {
     invariant (round, rng) == @straight(old round, old rng, history[..at])
     invariant round.board.played_cards() == (old round).board.played_cards() + history[..at]

@@ -4,6 +4,7 @@ import random
 import ./cards { Card }
 import ./computer
 import ./display { Players }
+import ./game { Level }
 import ./keeping { Keeper }
 import ./rounds { View }
 
@@ -19,6 +20,7 @@ type Command =
   | undo
   | save(name: Text)
   | show_level
+  | set_level(Level?)  // This is none if the words after `level` don't name one.
   | rules
   | help
   | quit
@@ -31,6 +33,7 @@ const help = """
     unseen  to list the cards still out, and who has run out of a suit
     undo    to take back your last card
     save    and a file name, to keep the game for later
+    level   and easy, normal or hard, to change how well the others play
     rules, help or quit
   """
 
@@ -57,12 +60,15 @@ fn parse_command(line: [u8]) -> Command? {
   text = (try line.utf8()).trim()
   word = text.lower_ascii()
   if word.words().first() == "save" { return :save(text["save".size..].trim()) }
+  if word.words().first() == "level" {
+    name = word["level".size..].trim()
+    return if name.is_empty() { :show_level } else { :set_level(Level.from_name(name)) }
+  }
 
   match word {
     "hint" => :hint
     "unseen" => :unseen
     "undo" => :undo
-    "level" => :show_level
     "rules" => :rules
     "help" | "?" | "" => :help
     "quit" | "q" => :quit
@@ -76,7 +82,8 @@ fn hint(view: View) -> Text {
   display.hint_lines(computer.forecasts(view, hint_samples, edit rng))
 }
 
-// Fails with Quit if the player leaves, or their input ends.
+// Fails with Quit if the player leaves, or their input ends. Changing the level isn't a move, so a
+// new one is left with the keeper.
 pub fn choose_move(
   players: Players,
   view: View,
@@ -133,6 +140,12 @@ pub fn choose_move(
       }
       :save(name) => Console.print(keeper.save_as(name, view.board.history()))
       :show_level => Console.print("The level is {keeper.level().name}.")
+      :set_level(none) => Console.print("Type level and easy, normal or hard.")
+      :set_level(some(level)) => {
+        keeper.set_level(level)
+        Console.print("The level is now {level.name}.")
+        keeper.update(view.board.history())
+      }
       :rules => Console.print(rules)
       :help => Console.print(help)
       :quit => fail Quit {}

@@ -12,6 +12,14 @@ test "a file's name is the rest of the line, trimmed, with its case kept" {
   expect parse_command(each("saved", "save.txt", "undo 2")) is none
 }
 
+test "level takes just one level's name, in any case and with any spaces" {
+  expect parse_command(each("level hard", "  LEVEL   Hard ", "level\thard\r")) == :set_level(:hard)
+  expect parse_command(each("level", " Level\t")) == :show_level
+  expect parse_command(each("level expert", "level hard now", "level easy hard", "level hard*"))
+    == :set_level(none)
+  expect parse_command(each("levels", "levelhard", "hard")) is none
+}
+
 test "bytes that aren't text aren't a command" (start: List<u8>) {
   expect parse_command(start + [0xff]) is none
 }

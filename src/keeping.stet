@@ -6,9 +6,9 @@ import ./game { Game, Level }
 import ./records { Record }
 
 pub type Keeper {
-  finished: Record,          // The rounds that are over.
-  name: Text? = none,        // What the game is kept under.
-  is_written: Bool = false,  // Whether the latest write to that file succeeded.
+  pub readonly finished: Record,  // The rounds that are over.
+  name: Text? = none,             // What the game is kept under.
+  is_written: Bool = false,       // Whether the latest write to that file succeeded.
 }
 
 pub fn Keeper.new(game: Game) -> Keeper { Keeper { finished: Record { game } } }
@@ -22,6 +22,8 @@ pub fn open(name: Str) -> (Record, Keeper) {
 pub fn Keeper.finish_round(edit self, history: [Card]) { @finished.history.extend(history) }
 
 pub fn Keeper.level(self) -> Level { @finished.game.level }
+
+pub fn Keeper.set_level(edit self, level: Level) { @finished.game.level = level }
 
 // The file that has the game as it stands, if any does.
 pub fn Keeper.saved_in(self) -> Text? {

@@ -412,12 +412,18 @@ test "however a game is resumed and taken back, it's the game that's played stra
   })
 }
 
+// The cards that you played.
+fn yours_in(output: Str) -> List<Text> {
+  output.lines()
+    .filter_map(line => line.strip_prefix("  You play ").map(rest => "{rest.cut('.').0}"))
+}
+
 test "a game goes on in the same way from wherever its file stops" with scenarios {
   options = "--level easy --rounds 3 --seed 5"
   with_game(() => {
     whole = run_command(options, input: "save whole\n" + every_card(36)).stdout
     played = referee.cards_in(whole)
-    yours = whole.lines().filter_map(line => line.strip_prefix("  You play ")?.cut('.').0)
+    yours = yours_in(whole)
     straight = run_command(options, input: yours.join("\n")).stdout
     for count in 0..played.size {
       tricks = played[..count].chunks(4).map(trick => trick.join(" ") + "\n").join("")
@@ -444,5 +450,29 @@ test "level alone names the level, whether it came from the options or a file" w
     write_file("a", heading.replace("normal", "easy"))
     expect run_command(options, input: " Level \n").stdout
       .contains("Lead any card.\nThe level is {level}.\nYour turn. Lead any card.\n")
+  })
+}
+
+test "changing the level before your first card gives the game that --level would have"
+    with scenarios {
+  (from, to) = each(("normal", "easy"), ("easy", "normal"), ("easy", "easy"))
+  with_game(() => {
+    changed =
+      run_command("--seed 7 --rounds 2 --level {from}", input: "level {to}\n" + every_card(24))
+    started = run_command("--seed 7 --rounds 2 --level {to}", input: every_card(24))
+    reply = "The level is now {to}.\nYour turn. Lead any card.\n"
+    expect changed.stdout.count(reply) == 1 and changed.stdout.replace(reply, "") == started.stdout
+  })
+}
+
+test "a game whose level was changed goes on just as it does when it's resumed" with scenarios {
+  trick_count = each(2, 12, 15)
+  with_game(() => {
+    options = "--seed 7 --rounds 3 --level easy"
+    start = yours_in(run_command(options, input: every_card(36)).stdout)[..trick_count].join("\n")
+    _ = run_command(options, input: "save a\n{start}\nlevel normal\n")
+    _ = run_command("--resume a", input: every_card(36))
+    _ = run_command(options, input: "save b\n{start}\nlevel normal\n{every_card(36)}")
+    expect read_file("a")?.lines().size == 4 + 36 and read_file("a") == read_file("b")
   })
 }

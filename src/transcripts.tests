@@ -23,6 +23,7 @@ pub const saving = """
     unseen  to list the cards still out, and who has run out of a suit
     undo    to take back your last card
     save    and a file name, to keep the game for later
+    level   and easy, normal or hard, to change how well the others play
     rules, help or quit
 
   === Round 1 of 4 ===
