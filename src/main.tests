@@ -476,3 +476,45 @@ test "a game whose level was changed goes on just as it does when it's resumed" 
     expect read_file("a")?.lines().size == 4 + 36 and read_file("a") == read_file("b")
   })
 }
+
+test "level sets the level, names it, or says what to type" with scenarios {
+  input = "level\nlevel expert\nlevel hard now\nlevel\n  LEVEL   Hard \nlevel hard\nlevel\nB12\nS4\nquit\n"
+  with_game(() => {
+    expect run_command("--seed 7", input: input)
+      == CommandResult { stdout: transcripts.level_changed }
+  })
+}
+
+test "changing the level isn't a move, and undo leaves it as it is" with scenarios {
+  input = "level\nlevel easy\nundo\nB12\nundo\nlevel\nB12\nS4\n"
+  with_game(() => {
+    expect run_command("--seed 7 --level hard --rounds 1", input: input)
+      == CommandResult { stdout: transcripts.level_and_undo }
+  })
+}
+
+test "a new level is saved at once, and the game resumes at it" with scenarios {
+  with_game(() => {
+    expect run_command("--seed 7", input: "save game.txt\nlevel hard\nquit\n")
+      == CommandResult { stdout: transcripts.level_saved }
+    expect read_file("game.txt") == "Tricks Before the Gong\nseed 7\nlevel hard\nrounds 4\n"
+    expect_resumed("game.txt", "level\nB12\nS4\nquit\n", transcripts.level_resumed)
+  })
+}
+
+test "changing the level in the middle of a trick moves no card" with scenarios {
+  input = "B12\nS4\nunseen\nlevel easy\nunseen\nhelp\nquit\n"
+  with_game(() => {
+    expect run_command("--seed 7", input: input)
+      == CommandResult { stdout: transcripts.level_midway }
+  })
+}
+
+test "changing the level at the last trick changes no score" with scenarios {
+  with_game(() => {
+    write_file("last.txt", transcripts.last_trick)
+    expect_resumed("last.txt", "level\nlevel normal\nS3\n", transcripts.last_trick_resumed)
+    expect read_file("last.txt")
+      == transcripts.last_trick.replace("easy", "normal").replace("\nB9\n", "\nB9 S3 R12 R11\n")
+  })
+}

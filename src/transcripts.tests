@@ -1,6 +1,6 @@
 // Whole sessions and saved games, as the owner wrote them out. main.tests plays them.
 
-pub const saving = """
+const welcome = """
   Tricks Before the Gong (seed 7)
 
   Collect the most tricks to win. A round has 12.
@@ -26,6 +26,10 @@ pub const saving = """
     level   and easy, normal or hard, to change how well the others play
     rules, help or quit
 
+  """
+
+pub const saving = """
+  {welcome}
   === Round 1 of 4 ===
 
   Trick 1 of 12   (You 0, Sari 0, Wayan 0, Dewi 0)
@@ -406,5 +410,281 @@ pub const finished = """
   In all:     You 9, Sari 8, Wayan 5, Dewi 2
 
   You win the game with 9 tricks.
+
+  """
+
+pub const level_changed = """
+  {welcome}
+  === Round 1 of 4 ===
+
+  Trick 1 of 12   (You 0, Sari 0, Wayan 0, Dewi 0)
+    . . . o . . . o . . . o . . .[O]  tempo 2, pot 0
+  Your hand: B7 B11 B12 | G8 G10 G12 | R1* R8 R9 R12 | S1* S4
+  At tempo 2, this trick stops 2 beats short of a gong.
+  Your turn. Lead any card.
+  The level is normal.
+  Your turn. Lead any card.
+  Type level and easy, normal or hard.
+  Your turn. Lead any card.
+  Type level and easy, normal or hard.
+  Your turn. Lead any card.
+  The level is normal.
+  Your turn. Lead any card.
+  The level is now hard.
+  Your turn. Lead any card.
+  The level is now hard.
+  Your turn. Lead any card.
+  The level is hard.
+  Your turn. Lead any card.
+    You play B12.
+    Sari plays B2. The drum holds the tempo at 2.
+    Wayan plays B4.
+    Dewi plays B5.
+    You win with B12. No gong, so the pot grows to 1.
+
+  Trick 2 of 12   (You 0, Sari 0, Wayan 0, Dewi 0)
+    .[.]. o . . . o . . . o . . . O   tempo 2, pot 1
+  Your hand: B7 B11 | G8 G10 G12 | R1* R8 R9 R12 | S1* S4
+  At tempo 2, this trick sounds a small gong, for 1 trick.
+  Your turn. Lead any card.
+    You play S4.
+    Sari plays S7.
+    Wayan plays S5.
+    Dewi plays S9.
+    Dewi wins with S9. (gong) Dewi collects 1 trick, leaving 1 in the pot.
+
+  Trick 3 of 12   (You 0, Sari 0, Wayan 0, Dewi 1)
+    . . .[o]. . . o . . . o . . . O   tempo 2, pot 1
+    Dewi plays S8.
+  Your hand: B7 B11 | G8 G10 G12 | R1* R8 R9 R12 | S1*
+  At tempo 2, this trick stops 2 beats short of a gong.
+  Your turn. Follow Saron: S1*
+  You leave the game unfinished. Goodbye!
+
+  """
+
+pub const level_and_undo = """
+  {welcome}
+  === Round 1 of 1 ===
+
+  Trick 1 of 12   (You 0, Sari 0, Wayan 0, Dewi 0)
+    . . . o . . . o . . . o . . .[O]  tempo 2, pot 0
+  Your hand: B7 B11 B12 | G8 G10 G12 | R1* R8 R9 R12 | S1* S4
+  At tempo 2, this trick stops 2 beats short of a gong.
+  Your turn. Lead any card.
+  The level is hard.
+  Your turn. Lead any card.
+  The level is now easy.
+  Your turn. Lead any card.
+  Nothing to take back in this round.
+  Your turn. Lead any card.
+    You play B12.
+    Sari plays B1. Dhung... The tempo slows to 1.
+    Wayan plays B4.
+    Dewi plays B3. Tak-tak! The tempo quickens to 3.
+    You win with B12. No gong, so the pot grows to 1.
+
+  Trick 2 of 12   (You 0, Sari 0, Wayan 0, Dewi 0)
+    . .[.]o . . . o . . . o . . . O   tempo 3, pot 1
+  Your hand: B7 B11 | G8 G10 G12 | R1* R8 R9 R12 | S1* S4
+  At tempo 3, this trick sounds a small gong, for 1 trick.
+  Your turn. Lead any card.
+  You take back B12.
+
+  Trick 1 of 12   (You 0, Sari 0, Wayan 0, Dewi 0)
+    . . . o . . . o . . . o . . .[O]  tempo 2, pot 0
+  Your hand: B7 B11 B12 | G8 G10 G12 | R1* R8 R9 R12 | S1* S4
+  At tempo 2, this trick stops 2 beats short of a gong.
+  Your turn. Lead any card.
+  The level is easy.
+  Your turn. Lead any card.
+    You play B12.
+    Sari plays B1. Dhung... The tempo slows to 1.
+    Wayan plays B4.
+    Dewi plays B3. Tak-tak! The tempo quickens to 3.
+    You win with B12. No gong, so the pot grows to 1.
+
+  Trick 2 of 12   (You 0, Sari 0, Wayan 0, Dewi 0)
+    . .[.]o . . . o . . . o . . . O   tempo 3, pot 1
+  Your hand: B7 B11 | G8 G10 G12 | R1* R8 R9 R12 | S1* S4
+  At tempo 3, this trick sounds a small gong, for 1 trick.
+  Your turn. Lead any card.
+    You play S4.
+    Sari plays S6.
+    Wayan plays S5.
+    Dewi plays S3. The drum holds the tempo at 3.
+    Sari wins with S6. (gong) Sari collects 1 trick, leaving 1 in the pot.
+
+  Trick 3 of 12   (You 0, Sari 1, Wayan 0, Dewi 0)
+    . . .[o]. . . o . . . o . . . O   tempo 3, pot 1
+    Sari plays B2. Dhung... The tempo slows to 2.
+    Wayan plays B8.
+    Dewi plays B5.
+  Your hand: B7 B11 | G8 G10 G12 | R1* R8 R9 R12 | S1*
+  At tempo 2, this trick stops 2 beats short of a gong.
+  Your turn. Follow Bonang: B7 B11
+  You leave the game unfinished. Goodbye!
+
+  """
+
+pub const level_saved = """
+  {welcome}
+  === Round 1 of 4 ===
+
+  Trick 1 of 12   (You 0, Sari 0, Wayan 0, Dewi 0)
+    . . . o . . . o . . . o . . .[O]  tempo 2, pot 0
+  Your hand: B7 B11 B12 | G8 G10 G12 | R1* R8 R9 R12 | S1* S4
+  At tempo 2, this trick stops 2 beats short of a gong.
+  Your turn. Lead any card.
+  Saved to game.txt.
+  Your turn. Lead any card.
+  The level is now hard.
+  Your turn. Lead any card.
+  Your game is saved in game.txt. Goodbye!
+
+  """
+
+pub const level_resumed = """
+  Tricks Before the Gong (seed 7)
+
+  === Round 1 of 4 ===
+
+  Trick 1 of 12   (You 0, Sari 0, Wayan 0, Dewi 0)
+    . . . o . . . o . . . o . . .[O]  tempo 2, pot 0
+  Your hand: B7 B11 B12 | G8 G10 G12 | R1* R8 R9 R12 | S1* S4
+  At tempo 2, this trick stops 2 beats short of a gong.
+  Your turn. Lead any card.
+  The level is hard.
+  Your turn. Lead any card.
+    You play B12.
+    Sari plays B2. The drum holds the tempo at 2.
+    Wayan plays B4.
+    Dewi plays B5.
+    You win with B12. No gong, so the pot grows to 1.
+
+  Trick 2 of 12   (You 0, Sari 0, Wayan 0, Dewi 0)
+    .[.]. o . . . o . . . o . . . O   tempo 2, pot 1
+  Your hand: B7 B11 | G8 G10 G12 | R1* R8 R9 R12 | S1* S4
+  At tempo 2, this trick sounds a small gong, for 1 trick.
+  Your turn. Lead any card.
+    You play S4.
+    Sari plays S7.
+    Wayan plays S5.
+    Dewi plays S9.
+    Dewi wins with S9. (gong) Dewi collects 1 trick, leaving 1 in the pot.
+
+  Trick 3 of 12   (You 0, Sari 0, Wayan 0, Dewi 1)
+    . . .[o]. . . o . . . o . . . O   tempo 2, pot 1
+    Dewi plays S8.
+  Your hand: B7 B11 | G8 G10 G12 | R1* R8 R9 R12 | S1*
+  At tempo 2, this trick stops 2 beats short of a gong.
+  Your turn. Follow Saron: S1*
+  Your game is saved in game.txt. Goodbye!
+
+  """
+
+pub const level_midway = """
+  {welcome}
+  === Round 1 of 4 ===
+
+  Trick 1 of 12   (You 0, Sari 0, Wayan 0, Dewi 0)
+    . . . o . . . o . . . o . . .[O]  tempo 2, pot 0
+  Your hand: B7 B11 B12 | G8 G10 G12 | R1* R8 R9 R12 | S1* S4
+  At tempo 2, this trick stops 2 beats short of a gong.
+  Your turn. Lead any card.
+    You play B12.
+    Sari plays B2. The drum holds the tempo at 2.
+    Wayan plays B9.
+    Dewi plays B3. Tak-tak! The tempo quickens to 3.
+    You win with B12. No gong, so the pot grows to 1.
+
+  Trick 2 of 12   (You 0, Sari 0, Wayan 0, Dewi 0)
+    . .[.]o . . . o . . . o . . . O   tempo 3, pot 1
+  Your hand: B7 B11 | G8 G10 G12 | R1* R8 R9 R12 | S1* S4
+  At tempo 3, this trick sounds a small gong, for 1 trick.
+  Your turn. Lead any card.
+    You play S4.
+    Sari plays S7.
+    Wayan plays S12.
+    Dewi plays S2. Dhung... The tempo slows to 2.
+    Wayan wins with S12. (gong) Wayan collects 1 trick, leaving 1 in the pot.
+
+  Trick 3 of 12   (You 0, Sari 0, Wayan 1, Dewi 0)
+    . . .[o]. . . o . . . o . . . O   tempo 2, pot 1
+    Wayan plays G3. Tak-tak! The tempo quickens to 3.
+    Dewi plays G2. Dhung... The tempo slows to 2.
+  Your hand: B7 B11 | G8 G10 G12 | R1* R8 R9 R12 | S1*
+  At tempo 2, this trick stops 2 beats short of a gong.
+  Your turn. Follow Gambang: G8 G10 G12
+  The others hold:
+    B1* B4 B5 B6 B8 B10
+    G1* G4 G5 G6 G7 G9 G11
+    R2* R3* R4 R5 R6 R7 R10 R11
+    S3* S5 S6 S8 S9 S10 S11
+  Your turn. Follow Gambang: G8 G10 G12
+  The level is now easy.
+  Your turn. Follow Gambang: G8 G10 G12
+  The others hold:
+    B1* B4 B5 B6 B8 B10
+    G1* G4 G5 G6 G7 G9 G11
+    R2* R3* R4 R5 R6 R7 R10 R11
+    S3* S5 S6 S8 S9 S10 S11
+  Your turn. Follow Gambang: G8 G10 G12
+  Type a card, such as S7, to play it. Or type:
+    hint    to see what each of your cards is likely to be worth
+    unseen  to list the cards still out, and who has run out of a suit
+    undo    to take back your last card
+    save    and a file name, to keep the game for later
+    level   and easy, normal or hard, to change how well the others play
+    rules, help or quit
+  Your turn. Follow Gambang: G8 G10 G12
+  You leave the game unfinished. Goodbye!
+
+  """
+
+pub const last_trick = """
+  Tricks Before the Gong
+  seed 11
+  level easy
+  rounds 1
+  G11 G7 G4 G2
+  S11 S8 S1 S5
+  S10 S7 S2 R2
+  G9 G12 R1 G1
+  B2 B8 B5 B10
+  S6 R8 B1 B11
+  S4 G3 B6 B12
+  S12 G6 R4 G10
+  G5 B7 R5 G8
+  B3 S9 R9 R6
+  B4 R3 R10 R7
+  B9
+
+  """
+
+pub const last_trick_resumed = """
+  Tricks Before the Gong (seed 11)
+
+  === Round 1 of 1 ===
+
+  Trick 12 of 12   (You 6, Sari 0, Wayan 0, Dewi 4)
+    . .[.]o . . . o . . . o . . . O   tempo 3, pot 1
+    Dewi plays B9.
+  Your hand: S3*
+  The last trick sounds the GREAT GONG, for 2 tricks.
+  Your turn. You have no Bonang, so play any card.
+  The level is easy.
+  Your turn. You have no Bonang, so play any card.
+  The level is now normal.
+  Your turn. You have no Bonang, so play any card.
+    You play S3. The drum holds the tempo at 3.
+    Sari plays R12.
+    Wayan plays R11.
+    Dewi wins with B9. ((( GONG ))) Dewi collects 2 tricks, the whole pot.
+
+  This round: You 6, Sari 0, Wayan 0, Dewi 6
+  In all:     You 6, Sari 0, Wayan 0, Dewi 6
+
+  You and Dewi share the game, with 6 tricks each.
 
   """
