@@ -375,9 +375,11 @@ fn offered(trick: Str) -> List<Text> {
 test "however a game is resumed and taken back, it's the game that's played straight through" (
   seed: u64,
 ) with scenarios {
+  changes_level = each(false, true)
   options = "--level easy --rounds 2 --seed {seed}"
   with_game(() => {
     var rng = random.new(seed), kept = List<Text>(), running = start_command(options)
+    var level = "easy", typed = List<Text>()  // What plays each kept card straight through.
     _ = reply_to(running, "save a")
     var shown = latest_trick(running.stdout()).cut_text("Saved to").0 + ""
     while kept.size < 24 {
@@ -392,21 +394,27 @@ test "however a game is resumed and taken back, it's the game that's played stra
         1 if kept.size % 12 == 0 => expect reply_to(running, "undo").starts_with("Nothing to")
         1 => {
           card = kept.pop() else panic("a card was played in this round")
+          _ = typed.pop()
           reply = reply_to(running, "undo")
           shown = latest_trick(reply)
           expect reply == "You take back {card}.\n\nTrick {shown}"
-          expect shown == latest_trick(run_command(options, input: kept.join("\n")).stdout)
+          expect shown == latest_trick(run_command(options, input: typed.join("\n")).stdout)
+        }
+        2 if changes_level => {
+          level = if level == "easy" { "normal" } else { "easy" }
+          expect reply_to(running, "level {level}").starts_with("The level is now {level}.\n")
         }
         else => {
           card = rng.choice(offered(shown)) else panic("no card was offered")
           kept.push(card)
+          typed.push(if changes_level { "level {level}\n{card}" } else { card })
           _ = reply_to(running, card)
           shown = latest_trick(running.stdout())
         }
       }
     }
 
-    straight = run_command(options, input: "save b\n{kept.join("\n")}").stdout
+    straight = run_command(options, input: "save b\n{typed.join("\n")}").stdout
     expect running.exit_code() == 0 and read_file("a") == read_file("b")
     expect shown.cut_text("  You play").1 == latest_trick(straight).cut_text("  You play").1
   })
@@ -516,5 +524,64 @@ test "changing the level at the last trick changes no score" with scenarios {
     expect_resumed("last.txt", "level\nlevel normal\nS3\n", transcripts.last_trick_resumed)
     expect read_file("last.txt")
       == transcripts.last_trick.replace("easy", "normal").replace("\nB9\n", "\nB9 S3 R12 R11\n")
+  })
+}
+
+// What was printed, without each reply to a change of level and the prompt that follows it.
+fn without_level_changes(output: Str) -> Text {
+  parts = output.split_text("The level is now ").list()
+  parts[0] + parts[1..].map(part => part.lines()[2..].map(line => "{line}\n").join("")).join("")
+}
+
+test "a game whose level keeps changing keeps to the rules, and to its deals" (seed: u64)
+    with scenarios {
+  options = "--level easy --rounds 2 --seed {seed}"
+  input = ("level normal\n" + every_card(1) + "level easy\n" + every_card(1)).repeat(12)
+  with_game(() => {
+    changed = without_level_changes(run_command(options, input: input).stdout)
+    unchanged = run_command(options, input: every_card(24)).stdout
+    referee.check_game(changed, with_you, 2, every_card(24))
+    expect referee.deals_in(changed, with_you) == referee.deals_in(unchanged, with_you)
+  })
+}
+
+test "a level at which no card is played leaves no trace" with scenarios {
+  options = "--level easy --rounds 2 --seed 7"
+  with_game(() => {
+    straight = run_command(options, input: "save a\n" + every_card(24)).stdout
+    var input = "save b\n"
+    for at, card in yours_in(straight) {
+      // A round's last card can't be taken back.
+      detour = if at % 12 == 11 { "" } else { "{card}\nundo\n" }
+      input.add("level normal\n{detour}level easy\n{card}\n")
+    }
+
+    _ = run_command(options, input: input)
+    expect read_file("a") is not none and read_file("b") == read_file("a")
+  })
+}
+
+test "a level that can't be saved is still set, and the failure is reported" with scenarios {
+  is_mended = each(false, true)
+  prompt = "Your turn. Lead any card.\n"
+  with_game(() => {
+    running = start_command("--rounds 1 --seed 7")
+    _ = reply_to(running, "save a")
+
+    set_free_bytes(0)
+    expect reply_to(running, "level easy")
+      == "The level is now easy.\nCouldn't save to a.\n{prompt}"
+    expect reply_to(running, "level") == "The level is easy.\n{prompt}"
+    expect reply_to(running, "level expert") == "Type level and easy, normal or hard.\n{prompt}"
+    expect read_file("a") == heading
+
+    set_free_bytes(1_000_000)
+    if is_mended {
+      expect reply_to(running, "level easy") == "The level is now easy.\n{prompt}"
+      expect read_file("a") == heading.replace("normal", "easy")
+      expect reply_to(running, "quit") == "Your game is saved in a. Goodbye!\n"
+    } else {
+      expect reply_to(running, "quit") == "You leave the game unfinished. Goodbye!\n"
+    }
   })
 }

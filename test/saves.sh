@@ -34,3 +34,14 @@ sed '$d' whole > long
 tail -n 1 whole | tr ' ' '\n' | "$PROGRAM" --resume long > out
 cmp long whole
 [ "$(grep '^In all' out | tail -n 1)" = "$(grep '^In all' watched | tail -n 1 | sed s/Ketut/You/)" ]
+
+# A long game whose level is changed at your lead in round 489 goes on just as its file does.
+head -n $((4 + 488 * 12)) whole > changed
+sed 's/^level easy$/level normal/' changed > edited
+awk 'BEGIN {
+  for (n = 0; n < 144 * 48; n++) print substr("BGRS", n % 4 + 1, 1) (int(n / 4) % 12 + 1)
+}' > deck
+{ echo level normal; cat deck; } | "$PROGRAM" --resume changed > out
+"$PROGRAM" --resume edited < deck > out
+[ "$(wc -l < changed)" = $((4 + 500 * 12)) ]
+cmp changed edited
