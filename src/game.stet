@@ -9,7 +9,7 @@ import ./human
 import ./keeping { Keeper }
 import ./rounds { Round }
 import ./scoring { tricks_per_round }
-import ./tricks { seat_count }
+import ./tricks { Seat, seat_count }
 
 pub type RoundCount = Int where it >= 1, "has to be at least 1"
 
@@ -32,21 +32,21 @@ const cards_per_round = seat_count * tricks_per_round
 
 // `resumed` is the cards of a saved game. They're played first, and only where they lead is shown.
 pub fn Game.play(self, resumed: List<Card>?, edit keeper: Keeper) {
-  // The deals depend on the seed alone: the dealer starts from it, and does nothing but deal.
-  claim before Round.deal(_, dealer) {
-    if Round.deal called {
-      last Round.deal(_, left) returned _ and dealer == left
-    } else {
-      dealer == random.stream(@seed, 0)
-    }
+  proved require keeper.is_new(self)
+
+  // Each round that's played is the seed's next deal, whose opening lead has moved on one seat.
+  claim before Game.play_round(_, round) {
+    round == deal_of(@seed, Game.play_round.calls.size)
+      and round.board.turn() == Game.play_round.calls.size % 4
   }
 
-  // Each round that's played is a new deal, whose opening lead has moved on one seat.
-  claim before Game.play_round(_, round) {
-    last Round.deal(_, _) returned dealt
-      and round == dealt
-      and Round.deal.calls.size == Game.play_round.calls.size + 1
-      and round.board.turn() == Game.play_round.calls.size % 4
+  // Each round starts at the level that the one before it ended at.
+  claim before Game.play_round(game) {
+    if Game.play_round called {
+      last Game.play_round(left) returned _ and game == left
+    } else {
+      game == self
+    }
   }
 
   // Each round is given its own share of the resumed cards, and the random numbers that the one
@@ -79,7 +79,12 @@ pub fn Game.play(self, resumed: List<Card>?, edit keeper: Keeper) {
   var dealer = @dealer(), rng = random.stream(@seed, 1)
   var totals: Scores = [0; seat_count], input = io.stdin()
   for index in 0..@round_count {
-    invariant Round.deal.calls.size == index and Game.play_round.calls.size == index
+    invariant Game.play_round.calls.size == index and dealer == dealer_after(@seed, index)
+    invariant current == Game { ..self, level: current.level } and keeper.finished.game == current
+    invariant if @players.has(:you) {
+      keeper.finished.history.size == 48 * index
+        and rng == current.numbers_after(keeper.finished.history)
+    }
 
     is_shown = index >= finished_count
     if is_shown {
@@ -109,25 +114,68 @@ pub fn Game.play(self, resumed: List<Card>?, edit keeper: Keeper) {
   Console.print("\n{display.verdict(@players, totals)}")
 }
 
-// The round, and the computer players' random numbers, once these cards have been played straight
-// through from the deal. A computer player thinks once before each of its cards.
-spec fn Game.straight(self, dealt: Round, rng_at_deal: Rng, history: [Card]) -> (Round, Rng) {
-  card = history.last() else return (dealt, rng_at_deal)
-  before = @straight(dealt, rng_at_deal, history[..history.size - 1])
-  @after_card(before.0, before.1, card)
+// The dealer once it has dealt this many rounds, and done nothing else.
+spec fn dealer_after(seed: u64, count: Int) -> Rng {
+  decreases max(count, 0)
+
+  if count <= 0 { return random.stream(seed, 0) }
+  after_deal((count - 1) % 4, dealer_after(seed, count - 1)).1
+}
+
+// Rounds are numbered from 0.
+spec fn deal_of(seed: u64, index: Int) -> Round {
+  after_deal(index.floor_mod(4), dealer_after(seed, index)).0
+}
+
+// One step of those. Only claims call it.
+fn after_deal(leader: Seat, take dealer: Rng) -> (Round, Rng) {
+  dealt = Round.deal(leader, edit dealer)
+  (dealt, dealer)
+}
+
+// The hands and the board, once these cards have been played straight through from the deal. The
+// level has no part in it.
+spec fn straight(dealt: Round, history: [Card]) -> Round {
+  card = history.last() else return dealt
+  after_card(straight(dealt, history[..history.size - 1]), card)
 }
 
 // One step of that. Only claims call it.
-fn Game.after_card(self, take round: Round, take rng: Rng, card: Card) -> (Round, Rng) {
-  if round.board.trick.allows(round.hand(), card) {
-    if @players[round.board.turn()] is not :you {
-      _ = computer.choose_card(round.view(), @level.samples, edit rng)
-    }
+fn after_card(take round: Round, card: Card) -> Round {
+  if round.board.trick.allows(round.hand(), card) { _ = round.play(card) }
+  round
+}
 
-    _ = round.play(card)
+// The computer players' random numbers by then. One thinks once before each of its cards.
+spec fn Game.numbers(self, dealt: Round, rng_at_deal: Rng, history: [Card]) -> Rng {
+  if history.is_empty() { return rng_at_deal }
+  earlier = history[..history.size - 1]
+  @after_thinking(straight(dealt, earlier), @numbers(dealt, rng_at_deal, earlier)).1
+}
+
+// The same, once these whole rounds have been played from the start of the game.
+spec fn Game.numbers_after(self, finished: [Card]) -> Rng {
+  if finished.size < 48 { return random.stream(@seed, 1) }
+  earlier = finished[..finished.size - 48]
+  @numbers(deal_of(@seed, earlier.size / 48), @numbers_after(earlier), finished[earlier.size..])
+}
+
+// The card that a computer player picks, if it's their turn, and the random numbers that are left.
+// Only claims call it.
+fn Game.after_thinking(self, round: Round, take rng: Rng) -> (Card?, Rng) {
+  if round.board.is_over() or @players[round.board.turn()] is :you { return (none, rng) }
+  card = computer.choose_card(round.view(), @level.samples, edit rng)
+  (card, rng)
+}
+
+// Whether this is the level that your latest turn left, or if you've had none, the one at the
+// start.
+spec fn is_latest_level(level: Level, at_start: Level) -> Bool {
+  if human.choose_move called {
+    last human.choose_move(_, _, keeper) returned _ and level == keeper.level()
+  } else {
+    level == at_start
   }
-
-  (round, rng)
 }
 
 fn Game.play_round(
@@ -138,7 +186,18 @@ fn Game.play_round(
   edit input: io.Reader,
   edit rng: Rng,
 ) -> Scores {
-  proved require dealt.board.plays.is_empty()
+  proved require dealt.board.plays.is_empty() and keeper.finished.game == self
+  proved require if @players.has(:you) {
+    finished = keeper.finished.history
+    finished.size % 48 == 0
+      and dealt == deal_of(@seed, finished.size / 48)
+      and rng == @numbers_after(finished)
+  }
+
+  claim if succeeds {
+    self == Game { ..old self, level: @level } and keeper.finished.game == self
+  }
+
   claim if succeeds { result.sum() == 12 }
   claim if succeeds {
     (last Game.play_card(_, after, _) returned _ and result == after.board.tally.scores)
@@ -148,51 +207,76 @@ fn Game.play_round(
   // No new card is played without being announced.
   claim never uses Round.play except [Game.play_card, Game.replay, computer.forecasts]
 
-  // The card that's played is the one that its player has just chosen, in this very position.
-  claim before Game.play_card(_, now, card) {
-    if (old @players)[now.board.turn()] is :you {
+  // The card that's played is the one that its player has just chosen, in this very position. A
+  // computer player imagined as many deals as the level says.
+  claim before Game.play_card(game, now, card) {
+    if game.players[now.board.turn()] is :you {
       last human.choose_move(_, view) returned :play(chosen)
         and view == now.view()
         and chosen == card
     } else {
-      last computer.choose_card(view, _, _) returned chosen
+      last computer.choose_card(view, samples, _) returned chosen
         and view == now.view()
+        and samples == game.level.samples
         and chosen == card
     }
   }
 
-  // A computer player imagines as many deals as its level says.
-  claim before computer.choose_card(_, samples, _) { samples == old @level.samples }
+  // The level only changes at your turns, and each card is played at the latest one.
+  claim before human.choose_move(_, _, given) { is_latest_level(given.level(), old @level) }
+  claim before Game.play_card(game) {
+    game == Game { ..old self, level: game.level } and is_latest_level(game.level, old @level)
+  }
+
+  claim if succeeds { is_latest_level(@level, old @level) }
 
   // You're only asked to choose from your own hand, and no computer player is given it.
   claim before human.choose_move(_, view) { (old @players)[view.board.turn()] is :you }
   claim before computer.choose_card(view, _, _) { (old @players)[view.board.turn()] is not :you }
 
-  // Whatever was resumed or taken back, each choice is made just as it would have been if the cards
-  // on the board had been played straight through. The next round starts from there too.
+  // Whatever was resumed or taken back, and whatever the level has been, the position is just what
+  // the cards on the board would have led to if they'd been played straight through.
   claim before human.choose_move(_, view) {
-    view == (old self).straight(dealt, old rng, view.board.played_cards()).0.view()
+    view == straight(dealt, view.board.played_cards()).view()
   }
 
-  claim before computer.choose_card(view, _, numbers) {
-    (round, expected) = (old self).straight(dealt, old rng, view.board.played_cards())
-    view == round.view() and numbers == expected
+  claim before Game.play_card(_, now) { now == straight(dealt, now.board.played_cards()) }
+
+  // A computer player picks the card that it would have if the whole game had been played straight
+  // through at the present level.
+  claim before Game.play_card(game, now, card) {
+    at_deal = if game.players.has(:you) {
+      game.numbers_after(old keeper.finished.history)
+    } else {
+      old rng
+    }
+
+    numbers = game.numbers(dealt, at_deal, now.board.played_cards())
+    game.players[now.board.turn()] is :you or game.after_thinking(now, numbers).0 == card
+  }
+
+  // The round ends as it would have, and the next one starts from there too.
+  claim if succeeds and @players.has(:you) {
+    last Keeper.finish_round(_, history) returned _
+      and keeper.finished.history == (old keeper).finished.history + history
+      and result == straight(dealt, history).board.tally.scores
   }
 
   claim if succeeds and @players.has(:you) {
-    last Keeper.finish_round(_, history) returned _
-      and result == @straight(dealt, old rng, history).0.board.tally.scores
-      and rng == @straight(dealt, old rng, history).1
+    finished = keeper.finished.history
+    finished.size == (old keeper).finished.history.size + 48 and rng == @numbers_after(finished)
   }
 
-  // The only cards that are replayed are the resumed ones, and those that you didn't take back.
-  claim before Game.replay(_, _, history) {
-    if human.choose_move called {
-      last human.choose_move(_, view) returned :take_back(kept)
-        and history == view.board.played_cards()[..kept]
-    } else {
-      history == resumed
-    }
+  // Apart from quiet rethinking, the only cards that are replayed are the resumed ones, and those
+  // that you didn't take back.
+  claim before Game.replay(_, _, history, _, is_quiet) {
+    is_quiet
+      or if human.choose_move called {
+        last human.choose_move(_, view) returned :take_back(kept)
+          and history == view.board.played_cards()[..kept]
+      } else {
+        history == resumed
+      }
   }
 
   // Before each of your turns, the keeper is given the cards that have led to it.
@@ -203,7 +287,13 @@ fn Game.play_round(
   var rng_at_deal = rng
   var round = @replay(dealt, resumed, edit rng)
   while not round.board.is_over() {
-    invariant (round, rng) == @straight(dealt, rng_at_deal, round.board.played_cards())
+    invariant round == straight(dealt, round.board.played_cards())
+    invariant rng == @numbers(dealt, rng_at_deal, round.board.played_cards())
+    invariant self == Game { ..old self, level: @level } and is_latest_level(@level, old @level)
+    invariant keeper.finished.game == self
+      and keeper.finished.history == (old keeper).finished.history
+    invariant rng_at_deal
+      == if @players.has(:you) { @numbers_after(keeper.finished.history) } else { old rng }
 
     view = round.view()
     if view.board.trick.cards.is_empty() {
@@ -238,7 +328,12 @@ fn Game.play_round(
       computer.choose_card(view, @level.samples, edit rng)
     }
 
+    spec earlier = round.board.played_cards()
     @play_card(edit round, card)
+    prove round.board.played_cards() == earlier + [card]
+    prove round.board.played_cards()[..earlier.size] == earlier
+    prove round == straight(dealt, earlier + [card])
+    prove rng == @numbers(dealt, rng_at_deal, earlier + [card])
   }
 
   // A watched game can't be saved, and may be far too long to remember.
@@ -248,10 +343,16 @@ fn Game.play_round(
 
 // The computer players' random numbers, once they've thought through these whole rounds again.
 fn Game.rethink(self, finished: [Card]) -> Rng {
+  proved require finished.size % 48 == 0
+  claim result == @numbers_after(finished)
+
   var dealer = @dealer(), rng = random.stream(@seed, 1)
   for index in 0..finished.size / cards_per_round {
+    invariant dealer == dealer_after(@seed, index) and rng == @numbers_after(finished[..48 * index])
+
     dealt = Round.deal(index % seat_count, edit dealer)
-    _ = @replay(dealt, finished[index * cards_per_round..][..cards_per_round], edit rng)
+    history = finished[index * cards_per_round..][..cards_per_round]
+    _ = @replay(dealt, history, edit rng, is_quiet: true)
   }
 
   rng
@@ -265,12 +366,14 @@ fn Game.replay(
   edit rng: Rng,
   is_quiet: Bool = false,
 ) -> Round {
-  claim (result, rng) == @straight(old round, old rng, history)
+  claim result == straight(old round, history) and rng == @numbers(old round, old rng, history)
   claim result.board.played_cards() == (old round).board.played_cards() + history
+  claim if is_quiet { Console.print never called }
 
   shown_from = if is_quiet { history.size } else { history.size - history.size % seat_count }
   for at, card in history {
-    invariant (round, rng) == @straight(old round, old rng, history[..at])
+    invariant round == straight(old round, history[..at])
+    invariant rng == @numbers(old round, old rng, history[..at])
     invariant round.board.played_cards() == (old round).board.played_cards() + history[..at]
 
     if not round.board.trick.allows(round.hand(), card) { panic("a history has only legal cards") }

@@ -4,7 +4,7 @@ import random
 import ./cards { Card }
 import ./computer
 import ./display { Players }
-import ./game { Level }
+import ./game { Game, Level }
 import ./keeping { Keeper }
 import ./rounds { View }
 
@@ -82,6 +82,17 @@ fn hint(view: View) -> Text {
   display.hint_lines(computer.forecasts(view, hint_samples, edit rng))
 }
 
+spec fn has_only_level_set(after: Keeper, before: Keeper) -> Bool {
+  level = after.level()
+  after.finished.game == Game { ..before.finished.game, level }
+    and after.finished.history == before.finished.history
+    and if Keeper.set_level called {
+      last Keeper.set_level(_, latest) returned _ and level == latest
+    } else {
+      level == before.level()
+    }
+}
+
 // Fails with Quit if the player leaves, or their input ends. Changing the level isn't a move, so a
 // new one is left with the keeper.
 pub fn choose_move(
@@ -107,6 +118,25 @@ pub fn choose_move(
       }
   }
 
+  // The level is only set to one that you've just typed, and each that you type is set.
+  claim before Keeper.set_level(_, level) {
+    last parse_command(_) returned some(:set_level(some(typed))) and typed == level
+  }
+
+  claim after parse_command(_) returned some(:set_level(some(typed))) {
+    Keeper.set_level(level: typed) called
+  }
+
+  // The keeper is left with the level that was set last, and the rest of its game is as it was.
+  claim if succeeds { has_only_level_set(keeper, old keeper) }
+
+  // The game's file is updated before you're asked again.
+  claim before io.Reader.read_line(_, _) {
+    after Keeper.set_level(_, _) returned _ {
+      Keeper.update(current: view.board.history()) returned _
+    }
+  }
+
   // Nothing is refused that the rules allow.
   claim before Console.print(_) {
     not (last parse_command(_) returned some(:play(typed))
@@ -121,6 +151,8 @@ pub fn choose_move(
   Console.print(display.hand_line(view.hand))
   Console.print(display.stakes_line(view.board))
   loop {
+    invariant has_only_level_set(keeper, old keeper)
+
     Console.print(display.prompt_line(view))
     line = input.read_line() else fail Quit {}
     command = parse_command(line) else {

@@ -13,13 +13,22 @@ pub type Keeper {
 
 pub fn Keeper.new(game: Game) -> Keeper { Keeper { finished: Record { game } } }
 
+// Whether this is the keeper of this game, and no round of it has been played yet.
+pub spec fn Keeper.is_new(self, game: Game) -> Bool {
+  @finished.game == game and @finished.history.is_empty()
+}
+
 // Returns the game that's saved under this name, and a keeper that goes on keeping it there.
 pub fn open(name: Str) -> (Record, Keeper) {
   saved = Record.read(io.read(path_of(name)).utf8_lossy())
   (saved, Keeper { finished: Record { game: saved.game }, name, is_written: true })
 }
 
-pub fn Keeper.finish_round(edit self, history: [Card]) { @finished.history.extend(history) }
+pub fn Keeper.finish_round(edit self, history: [Card]) {
+  claim @finished.history == (old self).finished.history + history
+
+  @finished.history.extend(history)
+}
 
 pub fn Keeper.level(self) -> Level { @finished.game.level }
 

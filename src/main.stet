@@ -74,7 +74,7 @@ fn main() -> u8 {
 }
 
 // Returns the exit code.
-fn play(chosen: Game, resumed: List<Card>?, take keeper: Keeper) -> u8 {
+inline fn play(chosen: Game, resumed: List<Card>?, take keeper: Keeper) -> u8 {
   chosen.play(resumed, edit keeper) catch e {
     match e {
       human.Quit(_) => Console.print(farewell(keeper))
