@@ -9,8 +9,8 @@ players, and tricks wait in a pot until one lands on a gong.
     tmp/main --watch --seed 1           # watch four computer players
     tmp/main --resume game.txt          # go on with a saved game
 
-Type a card, such as `S7`, or `hint`, `unseen`, `undo`, `save NAME`, `rules`, `help` or `quit`. Here is
-the second trick of `tmp/main --seed 7`, if you type `B12` and then `S4`:
+Type a card, such as `S7`, or `hint`, `unseen`, `undo`, `save NAME`, `level`, `rules`, `help` or `quit`.
+Here is the second trick of `tmp/main --seed 7`, if you type `B12` and then `S4`:
 
     Trick 2 of 12   (You 0, Sari 0, Wayan 0, Dewi 0)
       . .[.]o . . . o . . . o . . . O   tempo 3, pot 1
@@ -59,6 +59,14 @@ anyone's turn. A file that breaks the form or the rules is refused with its firs
 To resume, the computer players think through their earlier turns again, so that they go on as they
 would have. That takes about 0.15 s for each round at the hard level.
 
+## Changing the level
+At any of your turns, `level easy`, `level normal` or `level hard` sets how well the three computer
+players play from their next card on, and `level` alone says what it is. It isn't a move, so `undo`
+leaves it alone. A game's file is updated at once, and the game resumes at the new level.
+
+After a change, your next card or `undo` waits while the computer players think through the game so
+far at the new level, just as they would on resuming it. No card that's been played changes.
+
 ## What's proved
 In every round, whether it's real, read from a file, or one that a computer player imagines:
 - Each of the 48 cards is in exactly one hand, or has been played once.
@@ -85,15 +93,15 @@ In a game:
   the gong and the payout that were scored. That covers the values, and their wording is only tested.
 - The totals that the game is judged on are the sums of its rounds' scores, and the seats that are
   picked to win are just those with the most. The line that names them is only tested.
-- `--level` sets how many deals a computer player imagines. It has a forecast for every legal card,
+- The level sets how many deals a computer player imagines. It has a forecast for every legal card,
   and picks one with the best. The forecasts' numbers are only tested.
 - What a player is given to choose a card from is the same however the other hands are shared out.
   A computer player gets just that, its level and some random numbers, and can read no input or file.
 
 When you take back, save and resume:
 - A card is only taken back if a line is read as `undo`, and it's the last that you played.
-- Every player chooses from just the position, and a computer player with just the random numbers,
-  that playing the remaining cards straight through would have given. A round ends as it would
+- Every player chooses from just the position that playing the remaining cards straight through would
+  have given, and a computer player picks the card that it would have then. A round ends as it would
   have, too. That starts from the cards that were read: writing and reading the file's text is only tested.
 - No file can give a position that the rules forbid, since each card is checked as it's played. That a
   bad file is refused before the game starts, and a good one accepted, is only tested.
@@ -101,12 +109,23 @@ When you take back, save and resume:
   file is only used on the name that the game is kept under. A save under another name only moves the
   game there once it has succeeded.
 
+When you change the level:
+- The level starts as `--level` or the file gives it. It only changes when a line is read as `level`
+  and a level's name, and then every card is played at that one until you change it again.
+- The hands, the cards that have been played and the scores stay as they were.
+- A computer player picks the card that it would have if all the same cards had been played at the
+  present level. So it doesn't matter what the level was before, or whether the game has been resumed since.
+- An update of the game's file is tried before your next line is read. What it writes is only tested.
+
 ## What's only tested
 - What's printed. A separate referee replays whole games, and checks each line from the first round's
   heading on: the cycle, your hand, the stakes, the prompts, why a card is refused, `unseen`, each card,
   each trick's winner, the scores and the verdict. Hints and help are checked by examples.
-- What `undo`, `save` and `--resume` print, and what's in the file. Games that are resumed and taken
-  back at random, or resumed after each of their cards, are compared with ones played straight through.
+- What `undo`, `save`, `level` and `--resume` print, and what's in the file. Games that are resumed,
+  taken back and changed in level at random, or resumed after each of their cards, are compared with
+  ones played straight through.
+- That a game whose level isn't changed, or an old save, plays as it did before there was a `level`
+  command. The owner's transcripts from then check that.
 - That a kill, a power cut or a failing disk leaves the earlier save or the new one, and that only one
   of two games gets a name that both ask for. Those run on a simulated disk.
 - Reading what you type, and the exit codes.

@@ -330,6 +330,8 @@ fn Game.play_round(
 
     spec earlier = round.board.played_cards()
     @play_card(edit round, card)
+
+    // That was one more step of playing straight through.
     prove round.board.played_cards() == earlier + [card]
     prove round.board.played_cards()[..earlier.size] == earlier
     prove round == straight(dealt, earlier + [card])

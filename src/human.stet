@@ -82,6 +82,7 @@ fn hint(view: View) -> Text {
   display.hint_lines(computer.forecasts(view, hint_samples, edit rng))
 }
 
+// Whether the keeper has the level that was set last, if any was, and the same game otherwise.
 spec fn has_only_level_set(after: Keeper, before: Keeper) -> Bool {
   level = after.level()
   after.finished.game == Game { ..before.finished.game, level }
@@ -127,7 +128,7 @@ pub fn choose_move(
     Keeper.set_level(level: typed) called
   }
 
-  // The keeper is left with the level that was set last, and the rest of its game is as it was.
+  // Nothing that you type here changes the game that's kept, but for its level.
   claim if succeeds { has_only_level_set(keeper, old keeper) }
 
   // The game's file is updated before you're asked again.
