@@ -89,8 +89,8 @@ In a game:
 - Once your line has been read as a legal card, it isn't refused. The game only takes you to have left
   if a line is read as `quit`, or your input ends.
 - Each new card that's played is the one that its player chose.
-- Each new card is announced under its player's name. Each new trick is announced with the winner, the card,
-  the gong and the payout that were scored. That covers the values, and their wording is only tested.
+- Each new card is announced under its player's name, and each new trick with the winner, the card,
+  the gong and the payout that were scored. The wording of those lines is only tested.
 - The totals that the game is judged on are the sums of its rounds' scores, and the seats that are
   picked to win are just those with the most. The line that names them is only tested.
 - The level sets how many deals a computer player imagines. It has a forecast for every legal card,
@@ -98,24 +98,23 @@ In a game:
 - What a player is given to choose a card from is the same however the other hands are shared out.
   A computer player gets just that, its level and some random numbers, and can read no input or file.
 
-When you take back, save and resume:
-- A card is only taken back if a line is read as `undo`, and it's the last that you played.
-- Every player chooses from just the position that playing the remaining cards straight through would
-  have given, and a computer player picks the card that it would have then. A round ends as it would
-  have, too. That starts from the cards that were read: writing and reading the file's text is only tested.
-- No file can give a position that the rules forbid, since each card is checked as it's played. That a
-  bad file is refused before the game starts, and a good one accepted, is only tested.
-- A save changes files only by the library's two all-or-nothing writes. The one that can replace a
-  file is only used on the name that the game is kept under. A save under another name only moves the
-  game there once it has succeeded.
+When you take back, resume or change the level:
+- The hands, the pot and the scores are just what the round's cards so far would give, if they'd been
+  played straight through from the deal. The level has no part in that.
+- A computer player picks the card that it would have if the game's cards so far had all been played
+  straight through at the present level. How the game came to those cards doesn't matter.
+- A card is only picked to be taken back when a line is read as `undo`, and it's the last that you played.
+- The level starts as it was read from `--level` or the file. It only changes when a line is read as
+  `level` and a level's name, and then every card is played at that one until you change it again.
+- No file can give a position that the rules forbid, since each card is checked as it's played.
 
-When you change the level:
-- The level starts as `--level` or the file gives it. It only changes when a line is read as `level`
-  and a level's name, and then every card is played at that one until you change it again.
-- The hands, the cards that have been played and the scores stay as they were.
-- A computer player picks the card that it would have if all the same cards had been played at the
-  present level. So it doesn't matter what the level was before, or whether the game has been resumed since.
-- An update of the game's file is tried before your next line is read. What it writes is only tested.
+That "the cards so far" are the right ones is only tested: that a change of level loses none, that
+`undo` removes just your card and those after it, and that resuming plays all of the file's.
+
+When you save:
+- Files are only changed by the standard library's all-or-nothing writes.
+- A write can only replace a file under the name that the game is kept in. That `save` never takes over
+  the name of a file that's already there is only tested.
 
 ## What's only tested
 - What's printed. A separate referee replays whole games, and checks each line from the first round's
@@ -124,6 +123,8 @@ When you change the level:
 - What `undo`, `save`, `level` and `--resume` print, and what's in the file. Games that are resumed,
   taken back and changed in level at random, or resumed after each of their cards, are compared with
   ones played straight through.
+- That the game's file is updated before each of your turns, straight after the level is set, and at
+  the end. That a good file is read as it was written, and a bad one refused before the game starts.
 - That a game whose level isn't changed, or an old save, plays as it did before there was a `level`
   command. The owner's transcripts from then check that.
 - That a kill, a power cut or a failing disk leaves the earlier save or the new one, and that only one
