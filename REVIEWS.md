@@ -41,3 +41,51 @@ and the committed program has none of the slips. README.md now calls these thing
 - An update returns without writing, even after `level`.
 - After a change of level, the round silently starts again from its deal.
 - Resuming drops all but the first trick of a round.
+
+## 2027-01-09, at 330a5ff
+A second review of the same code, looking where the first didn't. One bug was found. It loses a save,
+but only one that's resumed in an unusual way.
+
+### The bug: a save that's resumed as `/dev/stdin` or `/dev/fd/N` can be emptied
+`ulimit -f 0` stands in for a disk that takes no more writes.
+
+    printf 'B12\nS4\nsave game.txt\nquit\n' | tmp/main --seed 7      # game.txt has 84 bytes
+    (ulimit -f 0; echo quit | tmp/main --resume /dev/fd/3 3< game.txt) | cat
+
+- **The right answer:** `game.txt` still has its 84 bytes, as it does after `--resume game.txt` under the
+  same limit. Rule 11 of NOTES.md says that an interrupted write leaves the earlier save or the new one,
+  whole. README.md calls it proved that files are only changed by all-or-nothing writes.
+- **What it did:** it printed `Couldn't save to /dev/fd/3.` before any card was typed, and left `game.txt`
+  with 0 bytes. `--resume game.txt` then refuses it at line 1, so the game is lost.
+- `--resume /dev/stdin < game.txt` does the same. A player might try that, since `--resume -` is refused.
+- A kill is enough, with no limit set. Of 200 runs on `/dev/fd/N` that were killed while playing and taking
+  back a card over and over, 11 left the file empty. Of 200 on the file's own name, none did.
+
+### What else was tried, on the built program
+- 600 hand-written games of 1 to 5 rounds, with cards that the computer didn't choose: random, all high,
+  slow drums first, or running suits dry. They stopped at any seat's turn, and at and near a round's end.
+  With one illegal card put in, each was refused at the right line, for the right reason, and left alone.
+- In the unfinished ones, a change of level and then `undo` back to the round's start, 2,562 in all. The
+  hand, pot, scores and `unseen` agreed with a separate model each time, and the trick and `hint` with
+  resuming at that card.
+- Hints in tricks 1 to 11, a gap that README.md names. For 326 cards in 80 positions, they were within
+  sampling noise of a separate simulation, 0.3 of a trick at worst, once it broke ties in the same order.
+- 6,300 watched rounds over the three levels. The totals agreed with the model, and no seat was favored.
+  In 4,903 choices as last to the eleventh trick, the computer never took a card that was sure to pay less.
+  Games shared by two, three and four players.
+- A terminal: Ctrl-C, Ctrl-D (in mid-line too), a hang-up, stopping and continuing, arrow keys and pasted
+  lines. The file always had the latest turn.
+- Files and folders that are read-only or unreadable, with the game run without root's power to override
+  modes. Each failure was reported, no file was harmed, and `save` to a new name rescued the game.
+- Failed writes, too few file handles, a removed working folder, closed or full standard streams, a name
+  that isn't UTF-8, repeated and misspelled options, and resuming 300 MB of noise (refused in 3 s).
+
+### For the owner to decide
+The first review's four questions are still open. NOTES.md allows these too.
+
+5. **A game that ends while its file can't be written can't be saved elsewhere.** It prints
+   `Couldn't save to NAME.` and the verdict, and exits with 0. Any earlier turn offers `save`, so if only
+   the last write fails, just the last trick is lost.
+6. **A name is taken just as it's typed, with no shell to help.** `save ~/game.txt` prints only
+   `Couldn't save to ~/game.txt.` `save "my game"` keeps the quotes in the name, and an arrow key's code
+   stays in it too, so that the name that's shown isn't the one to give `--resume`.
