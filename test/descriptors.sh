@@ -1,0 +1,50 @@
+#!/bin/sh
+# Resumes a game under names that stand for an open file or a pipe, which can't be replaced whole.
+set -eu
+
+printf 'B12\nS4\nsave game.txt\nquit\n' | "$PROGRAM" --seed 7 > out
+[ "$(wc -c < game.txt)" = 84 ]
+cp game.txt before
+ln -s /dev/fd/3 link
+ln -s /dev/fd folder
+
+# Checks that the last run resumed the game, said that it couldn't save, and left the file alone.
+expect_unwritten() {
+  grep -q '^Trick 3 of 12' out || { echo "$1 wasn't resumed"; exit 1; }
+  cmp game.txt before || { echo "the save was changed through $1"; exit 1; }
+  grep -qxF "Couldn't save to $1." out || { echo "no failure was reported for $1"; exit 1; }
+  [ "$(tail -n 1 out)" = "You leave the game unfinished. Goodbye!" ]
+}
+
+descriptors="/dev/fd/3 //dev/fd/3 /dev/./fd/3 /dev/../dev/fd/3 /proc/self/fd/3 link folder/3"
+
+# A disk that takes no more writes leaves the save whole, whatever it's called.
+for name in game.txt $descriptors /dev/fd/4/game.txt; do
+  (ulimit -f 0; echo quit | "$PROGRAM" --resume "$name" 3< game.txt 4< .) 2>&1 | cat > out
+  expect_unwritten "$name"
+done
+
+(ulimit -f 0; "$PROGRAM" --resume /dev/stdin < game.txt) | cat > out
+expect_unwritten /dev/stdin
+
+# Even with room, nothing is written back to a descriptor, and a new name takes the game.
+"$PROGRAM" --resume /dev/stdin < game.txt > out
+expect_unwritten /dev/stdin
+
+for name in $descriptors; do
+  printf 'G12\nsave %s\n' "$name" | "$PROGRAM" --resume "$name" 3<> game.txt > out 2>&1
+  expect_unwritten "$name"
+
+  printf 'G12\nsave new\nundo\n' | "$PROGRAM" --resume "$name" 3< game.txt > out 2>&1
+  [ "$(tail -n 1 out)" = "Your game is saved in new. Goodbye!" ]
+  cmp new before
+  rm new
+done
+
+# An update doesn't wait for anyone to come to the other end of a pipe.
+mkfifo pipe
+timeout 60 sh -c 'cat game.txt > pipe' &
+echo G12 | timeout 60 "$PROGRAM" --resume pipe > out
+wait
+expect_unwritten pipe
+[ -p pipe ]
