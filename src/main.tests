@@ -585,3 +585,44 @@ test "a level that can't be saved is still set, and the failure is reported" wit
     }
   })
 }
+
+// Resumes game.txt, and waits for the first prompt.
+fn start_resumed() -> HostProcess {
+  running = start_command("--resume game.txt")
+  scenarios.wait(1s)
+  running
+}
+
+const changed_line = "Couldn't save to game.txt: something else has changed it.\n"
+
+test "of two runs on one file, the one that's behind leaves the other's cards alone"
+    with scenarios {
+  with_game(() => {
+    write_file("game.txt", transcripts.my_game)
+    ahead = start_resumed()
+    behind = start_resumed()
+    _ = reply_to(ahead, "G12")
+    _ = reply_to(ahead, "R12")
+    played = read_file("game.txt")
+    expect played?.contains("G3 G2 G12 G1\nR12") == true
+
+    expect reply_to(behind, "level easy")
+      .starts_with("The level is now easy.\n{changed_line}Your turn.")
+    expect reply_to(behind, "quit").ends_with("You leave the game unfinished. Goodbye!\n")
+    expect reply_to(ahead, "quit") == "Your game is saved in game.txt. Goodbye!\n"
+    expect read_file("game.txt") == played
+  })
+}
+
+test "notes that are put under a game's name stay, and a new name rescues the game" with scenarios {
+  with_game(() => {
+    write_file("game.txt", transcripts.my_game)
+    running = start_resumed()
+    write_file("game.txt", "Buy rice.\n")
+    expect reply_to(running, "G12").contains("tempo 1, pot 2\n{changed_line}Your hand: ")
+    expect reply_to(running, "save game.txt") == "{changed_line}Your turn. Lead any card.\n"
+    expect reply_to(running, "save new.txt") == "Saved to new.txt.\nYour turn. Lead any card.\n"
+    expect not reply_to(running, "undo").contains("Couldn't")
+    expect read_file("game.txt") == "Buy rice.\n" and read_file("new.txt") == transcripts.my_game
+  })
+}
