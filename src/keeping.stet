@@ -1,4 +1,5 @@
 // Keeps a game in the file that its player has named.
+import file_changes { Snapshot }
 import io
 import system
 import ./cards { Card }
@@ -64,8 +65,9 @@ pub fn Keeper.update(edit self, current: [Card]) {
 }
 
 fn Keeper.write(edit self, name: Str, current: [Card]) {
-  // Both of these calls write a file whole or not at all, and `save_new` never replaces one.
-  claim never uses files except [files.read, io.save, io.save_new]
+  // Both of these calls write a file whole or not at all, and only in place of what they're told to
+  // expect. `io.save` replaces anything, and writes a name such as /dev/fd/3 in place.
+  claim never uses files except [files.read, Snapshot.replace_if_unchanged, io.save_new]
 
   // The only file that's ever replaced is the one that the game is kept in.
   claim before io.save(path) { old @name == name and path.bytes == path_of(name).bytes }

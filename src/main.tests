@@ -1,5 +1,6 @@
 // These tests run the real main on a simulated machine.
 import random
+import sim
 import server/scenarios {
   CommandResult, HostProcess, main_host, read_file, run_command, start_command, write_file,
 }
@@ -624,5 +625,105 @@ test "notes that are put under a game's name stay, and a new name rescues the ga
     expect reply_to(running, "save new.txt") == "Saved to new.txt.\nYour turn. Lead any card.\n"
     expect not reply_to(running, "undo").contains("Couldn't")
     expect read_file("game.txt") == "Buy rice.\n" and read_file("new.txt") == transcripts.my_game
+  })
+}
+
+// What may happen to a file that two runs have resumed.
+type Event =
+  | typed(by_second: Bool, Act, is_disk_full: Bool)
+  | replaced(Text)
+  | added_to(Char)
+  | restored(for_second: Bool)  // It's put back as that run last had it.
+  | deleted
+
+type Act = card | undo | level | save
+type Events = List<Event> where it.size <= 9  // So the round can't end.
+
+// A run on the shared file. Its twin is typed the same lines on a machine of its own, where nothing
+// gets in its way, and so shows what the run has to print and write.
+type Sharer { running: HostProcess, twin: HostProcess, machine: scenarios.TestHost, last_had: Text }
+
+fn Sharer.start(machine_name: Str) -> Sharer {
+  machine = scenarios.host(machine_name)
+  machine.write_file("game.txt", transcripts.my_game)
+  twin = machine.start_command("--resume game.txt")
+  Sharer { running: start_resumed(), twin, machine, last_had: transcripts.my_game }
+}
+
+fn Sharer.line_for(self, act: Act) -> Text {
+  match act {
+    :card => offered(latest_trick(@twin.stdout()))[0]
+    :undo => "undo"
+    :level => if @game().contains("easy") { "level normal" } else { "level easy" }
+    :save => "save game.txt"
+  }
+}
+
+// The game as it stands.
+fn Sharer.game(self) -> Text {
+  @machine.read_file("game.txt") else panic("a twin has no file")
+}
+
+// Types a line, and checks what's printed and what's left in the file.
+fn Sharer.check(edit self, line: Str, is_disk_full: Bool) {
+  before = read_file("game.txt")
+  set_free_bytes(if is_disk_full { 0 } else { 1_000_000 })
+  reply = reply_to(@running, line)
+  set_free_bytes(1_000_000)
+  undisturbed = reply_to(@twin, line)
+
+  is_its_own = before is none or before == @last_had
+  if undisturbed.starts_with("Nothing to take back") {
+    expect reply == undisturbed and read_file("game.txt") == before
+  } else if is_its_own and not is_disk_full {
+    expect reply == undisturbed and read_file("game.txt") == @game()
+    @last_had = @game()
+  } else {
+    failure = if is_its_own { "Couldn't save to game.txt.\n" } else { changed_line + "" }
+    expect read_file("game.txt") == before and reply.count(failure) == 1
+    expect reply.replace(failure, "") == undisturbed.replace("Saved to game.txt.\n", "")
+  }
+}
+
+test "whatever else uses its file, a game replaces just what it last read or wrote there" (
+  events: Events,
+) with scenarios {
+  with_game(() => {
+    write_file("game.txt", transcripts.my_game)
+    var runs = [Sharer.start("first"), Sharer.start("second")]
+    for event in events {
+      match event {
+        :typed(by_second, act, is_disk_full) => {
+          edit run = runs[Int(by_second)]
+          run.check(run.line_for(act), is_disk_full)
+        }
+        :replaced(text) => write_file("game.txt", text)
+        :added_to(end) => write_file("game.txt", "{read_file("game.txt") else ""}{end}")
+        :restored(for_second) => write_file("game.txt", runs[Int(for_second)].last_had)
+        :deleted => scenarios.remove_file("game.txt")
+      }
+    }
+
+    for edit run in runs { run.check("save game.txt", false) }
+  })
+}
+
+test "of two runs that update one file at once, neither loses what it saved" with scenarios {
+  operation = each(1..=120)
+  with_game(() => {
+    write_file("game.txt", transcripts.my_game)
+    (playing, leveling) = sim.pause_at_file_operation(
+      operation,
+      5s,
+      () => run_command("--resume game.txt", input: "G12\n"),
+      _ => run_command("--resume game.txt", input: "level easy\n"),
+    )
+
+    if operation == 120 { expect leveling is none }  // So no operation was left out.
+
+    text = read_file("game.txt") else panic("the save is gone")
+    expect text.contains("G12") or text.contains("easy")
+    if not playing.stdout.contains(changed_line) { expect text.contains("G12") }
+    if leveling?.stdout.contains(changed_line) == false { expect text.contains("easy") }
   })
 }
