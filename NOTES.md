@@ -1,10 +1,12 @@
 # Notes
 
 ## Open questions
-- **Is a wait acceptable after changing the level in a very long game?** It was taken to be. A file has
-  one level, and rule 9 still has to hold, so the computer players think through the whole game again
-  at the new level, as they would on resuming it. That takes about 0.15 s for each round so far at
-  the hard level. Avoiding it would take a new form of file, or different play from today's.
+- **Is it acceptable that rule 11 has a gap of an instant?** It was taken to be. Runs of this game take
+  turns at a file, but other programs don't. The file is compared just before the new save is renamed
+  over it, and what another program writes between those two steps is lost.
+- **Which line is right when the file can't be compared at all?** If a pipe, a device or a file that
+  can't be read or written has taken its name, the plain `Couldn't save to NAME.` is printed. A folder
+  gets `something else has changed it`. Each is left as it is.
 
 ## Rules that must always hold
 1. A player who has a card of the suit that was led must play one, and any other play is allowed.
@@ -18,8 +20,8 @@
 9. However you save, resume and take back, you get just the game that you'd have had by playing,
    straight through, the cards that you didn't take back, each at the level that it was played at.
 10. No file can put a game in a position that the rules forbid.
-11. Saving never damages another file, and an interrupted write leaves the earlier save or the new
-    one, whole.
+11. Saving never destroys anything that this run didn't read or write, and an interrupted write leaves
+    the earlier save or the new one, whole.
 12. Changing the level never changes a hand, a card that's been played or a score.
 13. A game whose level is never changed plays as it did before there was a `level` command, and saves
     from then still open.
@@ -45,7 +47,11 @@
 - `save` takes any path, and makes no folders. It refuses a missing name, a name that it can't write,
   and one that anything else has, even a folder, a broken link or this game's earlier save.
 - A game's file is known by its name as it's spelled, so `./game.txt` is taken while the game is kept
-  in `game.txt`. An update replaces whatever is there, so of two runs on one file, the last to write wins.
+  in `game.txt`.
+- A file is compared by its bytes, so one that's put back as this run left it is updated again.
+- A write that the disk reports as failed may have landed anyway. So until one succeeds, what such a
+  write was saving counts as this run's own too. One that a full disk refused doesn't.
+- An update never waits on a pipe or a terminal. It does wait while another run is writing the file.
 - A failed update prints `Couldn't save to NAME.` just before your hand, before the verdict, or after
   `The level is now hard.` It's tried again at your next turn.
 - Leaving says that the game is saved unless the latest write to its file failed, whether that was an

@@ -56,6 +56,14 @@ lines of heading, and then every card played, a trick to a line. Only the last l
 You can write one by hand to set up a position, with any legal card for any player, and stop at
 anyone's turn. A file that breaks the form or the rules is refused with its first bad line.
 
+A game only replaces its file while that holds just what this run last read or wrote there, or has been
+deleted. Otherwise an update, or `save` to the same name, leaves it alone and prints
+`Couldn't save to NAME: something else has changed it.` As after any failed write, play goes on, the
+next update tries again, and `save` to a new name rescues the game.
+
+A game that's resumed from a pipe, `/dev/stdin` or `/dev/fd/N` is never written back there. Each update
+prints `Couldn't save to NAME.` until you save it under a new name.
+
 To resume, the computer players think through their earlier turns again, so that they go on as they
 would have. That takes about 0.15 s for each round at the hard level.
 

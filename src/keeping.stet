@@ -10,6 +10,9 @@ pub type Keeper {
   pub readonly finished: Record,  // The rounds that are over.
   name: Text? = none,             // What the game is kept under.
   is_written: Bool = false,       // Whether the latest write to that file succeeded.
+
+  // What this run last read or wrote there, and then any failed writes that may have landed anyway.
+  own_contents: List<List<u8>> = [],
 }
 
 pub fn Keeper.new(game: Game) -> Keeper { Keeper { finished: Record { game } } }
@@ -21,8 +24,14 @@ pub spec fn Keeper.is_new(self, game: Game) -> Bool {
 
 // Returns the game that's saved under this name, and a keeper that goes on keeping it there.
 pub fn open(name: Str) -> (Record, Keeper) {
-  saved = Record.read(io.read(path_of(name)).utf8_lossy())
-  (saved, Keeper { finished: Record { game: saved.game }, name, is_written: true })
+  claim if succeeds {
+    last io.read(_, _) returned found and result.1.own_contents == [found]
+  }
+
+  contents = io.read(path_of(name))
+  saved = Record.read(contents.utf8_lossy())
+  finished = Record { game: saved.game }
+  (saved, Keeper { finished, name, is_written: true, own_contents: [contents] })
 }
 
 pub fn Keeper.finish_round(edit self, history: [Card]) {
@@ -48,11 +57,8 @@ pub fn Keeper.save_as(edit self, name: Str, current: [Card]) -> Text {
   if name.is_empty() { return "Type save and a file name." }
 
   @write(name, current) catch e {
-    return if e.reason is :exists {
-      "{name} already exists. Choose another name."
-    } else {
-      "Couldn't save to {name}."
-    }
+    if e.reason is :exists { return "{name} already exists. Choose another name." }
+    return failure_line(name, e)
   }
 
   "Saved to {name}."
@@ -61,7 +67,19 @@ pub fn Keeper.save_as(edit self, name: Str, current: [Card]) -> Text {
 // Brings the game's file up to date, if it has one.
 pub fn Keeper.update(edit self, current: [Card]) {
   name = @name else return
-  @write(name, current) catch _ { Console.print("Couldn't save to {name}.") }
+  @write(name, current) catch e { Console.print(failure_line(name, e)) }
+}
+
+fn failure_line(name: Str, error: io.Error) -> Text {
+  if error.reason is :changed | :is_folder {
+    "Couldn't save to {name}: something else has changed it."
+  } else {
+    "Couldn't save to {name}."
+  }
+}
+
+fn Keeper.file_contents(self, current: [Card]) -> List<u8> {
+  Record { ..@finished, history: @finished.history + current }.write().into_bytes()
 }
 
 fn Keeper.write(edit self, name: Str, current: [Card]) {
@@ -69,25 +87,44 @@ fn Keeper.write(edit self, name: Str, current: [Card]) {
   // expect. `io.save` replaces anything, and writes a name such as /dev/fd/3 in place.
   claim never uses files except [files.read, Snapshot.replace_if_unchanged, io.save_new]
 
-  // The only file that's ever replaced is the one that the game is kept in.
-  claim before io.save(path) { old @name == name and path.bytes == path_of(name).bytes }
+  // The only file that's ever replaced is the one that the game is kept in, and only while it's
+  // missing or holds what this run put or found there.
+  claim before Snapshot.replace_if_unchanged(expected, path) {
+    old @name == name
+      and path.bytes == path_of(name).bytes
+      and if expected.bytes is some(contents) { (old @own_contents).has(contents) }
+  }
+
   claim before io.save_new(path) { path.bytes == path_of(name).bytes }
 
   // A name only becomes the game's, and the game is only called saved, once it's been written
   // there.
   claim if succeeds {
-    @name == name and @is_written and (io.save returned _ or io.save_new returned _)
+    @name == name
+      and @is_written
+      and (Snapshot.replace_if_unchanged returned _ or io.save_new returned _)
   }
 
   claim if fails {
     @name == old @name and @is_written == (old @is_written and @name != name)
   }
 
-  text = Record { ..@finished, history: @finished.history + current }.write()
+  // Nothing becomes this run's own but the game that it was writing, and a write that succeeds
+  // leaves only that.
+  claim if succeeds { @own_contents == [(old self).file_contents(current)] }
+  claim every contents in @own_contents {
+    (old @own_contents).has(contents) or contents == (old self).file_contents(current)
+  }
+
+  text = @file_contents(current)
   path = path_of(name)
   if @name == name {
     @is_written = false
-    io.save(path, text)
+    replace_own(path, @own_contents, text) catch e {
+      // A failing or stalled disk may report an error when the new file is already in place.
+      if e.reason is :other | :busy { @own_contents.push_unique(text) }
+      fail e
+    }
   } else {
     // Look first, since a name can be taken in a folder that can't be written.
     if io.exists(path) { fail io.error(path, :exists) }
@@ -95,5 +132,17 @@ fn Keeper.write(edit self, name: Str, current: [Card]) {
     @name = name
   }
 
+  @own_contents = [text]
   @is_written = true
+}
+
+// Fails with :changed unless the file has one of these contents, or has been deleted.
+fn replace_own(path: Path, own_contents: [List<u8>], text: [u8]) {
+  for contents in own_contents {
+    expected = Snapshot { bytes: contents }
+    expected.replace_if_unchanged(path, text) catch io.Error { reason: :changed, .. } { continue }
+    return
+  }
+
+  Snapshot { bytes: none }.replace_if_unchanged(path, text)
 }

@@ -727,3 +727,76 @@ test "of two runs that update one file at once, neither loses what it saved" wit
     if leveling?.stdout.contains(changed_line) == false { expect text.contains("easy") }
   })
 }
+
+// Makes one call on the disk fail, once this many more have worked.
+fn fail_disk_call_after(count: Int?) {
+  main_host().edit_disk(disk => {
+    disk.failing_calls = if count is some(n) { [n] } else { [] }
+  })
+}
+
+test "wherever its own updates fail, a game doesn't take that for someone else's change"
+    with scenarios {
+  count = each(0..=40)
+  later_count = each(0, count)
+  with_game(() => {
+    write_file("game.txt", transcripts.my_game)
+    running = start_resumed()
+    fail_disk_call_after(count)
+    reply = reply_to(running, "G12")
+    if count == 40 { expect not reply.contains("Couldn't") }  // So no call was left out.
+
+    fail_disk_call_after(later_count)
+    _ = reply_to(running, "level easy")
+    fail_disk_call_after(none)
+    expect reply_to(running, "save game.txt").starts_with("Saved to game.txt.\n")
+    expect not running.stdout().contains("something else")
+    expect read_file("game.txt")
+      == transcripts.my_game.replace("normal", "easy").replace("G2\n", "G2 G12 G1\n")
+  })
+}
+
+test "what a full disk kept a game from writing isn't its own when another run writes it"
+    with scenarios {
+  with_game(() => {
+    write_file("game.txt", transcripts.my_game)
+    running = start_resumed()
+    set_free_bytes(0)
+    expect reply_to(running, "G12").contains("Couldn't save to game.txt.\n")
+
+    set_free_bytes(1_000_000)
+    _ = run_command("--resume game.txt", input: "G12\n")
+    expect reply_to(running, "undo").contains(changed_line)
+    expect read_file("game.txt")?.ends_with("G3 G2 G12 G1\n") == true
+  })
+}
+
+test "a folder that's put under a game's name is a change too" with scenarios {
+  with_game(() => {
+    write_file("game.txt", transcripts.my_game)
+    running = start_resumed()
+    scenarios.remove_file("game.txt")
+    write_file("game.txt/notes", "Buy rice.\n")
+    expect reply_to(running, "G12").contains(changed_line)
+    expect read_file("game.txt/notes") == "Buy rice.\n"
+  })
+}
+
+test "nothing that a game does to its own file counts as a change" with scenarios {
+  input = "save game.txt\nG12\nlevel easy\nlevel normal\nundo\nsave game.txt\nG8\n"
+  with_game(() => {
+    write_file("game.txt", transcripts.my_game)
+    expect_resumed("game.txt", input, transcripts.same_name)
+  })
+}
+
+test "a handwritten file is replaced, though the game would have written it another way"
+    with scenarios {
+  start = each("", "\u{feff}")
+  text = "Tricks Before the Gong\r\nseed 7\r\nlevel normal\r\nrounds 4\r\nB12 B2"
+  with_game(() => {
+    write_file("hand.txt", start + text)
+    expect_resumed("hand.txt", "S4\nsave hand.txt\nquit\n", transcripts.handwritten)
+    expect read_file("hand.txt") == transcripts.my_game
+  })
+}

@@ -688,3 +688,91 @@ pub const last_trick_resumed = """
   You and Dewi share the game, with 6 tricks each.
 
   """
+
+pub const same_name = """
+  Tricks Before the Gong (seed 7)
+
+  === Round 1 of 4 ===
+
+  Trick 3 of 12   (You 0, Sari 0, Wayan 1, Dewi 0)
+    . . .[o]. . . o . . . o . . . O   tempo 2, pot 1
+    Wayan plays G3. Tak-tak! The tempo quickens to 3.
+    Dewi plays G2. Dhung... The tempo slows to 2.
+  Your hand: B7 B11 | G8 G10 G12 | R1* R8 R9 R12 | S1*
+  At tempo 2, this trick stops 2 beats short of a gong.
+  Your turn. Follow Gambang: G8 G10 G12
+  Saved to game.txt.
+  Your turn. Follow Gambang: G8 G10 G12
+    You play G12.
+    Sari plays G1. Dhung... The tempo slows to 1.
+    You win with G12. No gong, so the pot grows to 2.
+
+  Trick 4 of 12   (You 0, Sari 0, Wayan 1, Dewi 0)
+    . . . o[.]. . o . . . o . . . O   tempo 1, pot 2
+  Your hand: B7 B11 | G8 G10 | R1* R8 R9 R12 | S1*
+  At tempo 1, this trick stops 2 beats short of a gong.
+  Your turn. Lead any card.
+  The level is now easy.
+  Your turn. Lead any card.
+  The level is now normal.
+  Your turn. Lead any card.
+  You take back G12.
+
+  Trick 3 of 12   (You 0, Sari 0, Wayan 1, Dewi 0)
+    . . .[o]. . . o . . . o . . . O   tempo 2, pot 1
+    Wayan plays G3. Tak-tak! The tempo quickens to 3.
+    Dewi plays G2. Dhung... The tempo slows to 2.
+  Your hand: B7 B11 | G8 G10 G12 | R1* R8 R9 R12 | S1*
+  At tempo 2, this trick stops 2 beats short of a gong.
+  Your turn. Follow Gambang: G8 G10 G12
+  Saved to game.txt.
+  Your turn. Follow Gambang: G8 G10 G12
+    You play G8.
+    Sari plays G1. Dhung... The tempo slows to 1.
+    You win with G8. No gong, so the pot grows to 2.
+
+  Trick 4 of 12   (You 0, Sari 0, Wayan 1, Dewi 0)
+    . . . o[.]. . o . . . o . . . O   tempo 1, pot 2
+  Your hand: B7 B11 | G10 G12 | R1* R8 R9 R12 | S1*
+  At tempo 1, this trick stops 2 beats short of a gong.
+  Your turn. Lead any card.
+  Your game is saved in game.txt. Goodbye!
+
+  """
+
+pub const handwritten = """
+  Tricks Before the Gong (seed 7)
+
+  === Round 1 of 4 ===
+
+  Trick 1 of 12   (You 0, Sari 0, Wayan 0, Dewi 0)
+    . . . o . . . o . . . o . . .[O]  tempo 2, pot 0
+    You play B12.
+    Sari plays B2. The drum holds the tempo at 2.
+    Wayan plays B9.
+    Dewi plays B3. Tak-tak! The tempo quickens to 3.
+    You win with B12. No gong, so the pot grows to 1.
+
+  Trick 2 of 12   (You 0, Sari 0, Wayan 0, Dewi 0)
+    . .[.]o . . . o . . . o . . . O   tempo 3, pot 1
+  Your hand: B7 B11 | G8 G10 G12 | R1* R8 R9 R12 | S1* S4
+  At tempo 3, this trick sounds a small gong, for 1 trick.
+  Your turn. Lead any card.
+    You play S4.
+    Sari plays S7.
+    Wayan plays S12.
+    Dewi plays S2. Dhung... The tempo slows to 2.
+    Wayan wins with S12. (gong) Wayan collects 1 trick, leaving 1 in the pot.
+
+  Trick 3 of 12   (You 0, Sari 0, Wayan 1, Dewi 0)
+    . . .[o]. . . o . . . o . . . O   tempo 2, pot 1
+    Wayan plays G3. Tak-tak! The tempo quickens to 3.
+    Dewi plays G2. Dhung... The tempo slows to 2.
+  Your hand: B7 B11 | G8 G10 G12 | R1* R8 R9 R12 | S1*
+  At tempo 2, this trick stops 2 beats short of a gong.
+  Your turn. Follow Gambang: G8 G10 G12
+  Saved to hand.txt.
+  Your turn. Follow Gambang: G8 G10 G12
+  Your game is saved in hand.txt. Goodbye!
+
+  """
