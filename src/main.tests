@@ -800,3 +800,34 @@ test "a handwritten file is replaced, though the game would have written it anot
     expect read_file("hand.txt") == transcripts.my_game
   })
 }
+
+// Leaves a running game, by `quit` or by the end of its input, and returns what it prints.
+fn farewell_of(running: HostProcess, types_quit: Bool) -> Text {
+  before = running.stdout().size
+  if types_quit { running.type_text("quit\n") } else { running.close_input() }
+  expect running.wait_for_exit(1s) == 0
+  running.stdout()[before..]
+}
+
+test "leaving writes a file that's been deleted again" with scenarios {
+  types_quit = each(true, false)
+  with_game(() => {
+    write_file("game.txt", transcripts.my_game)
+    running = start_resumed()
+    scenarios.remove_file("game.txt")
+    expect farewell_of(running, types_quit) == "Your game is saved in game.txt. Goodbye!\n"
+    expect read_file("game.txt") == transcripts.my_game
+  })
+}
+
+test "leaving reports a file that's been changed, and doesn't call the game saved" with scenarios {
+  types_quit = each(true, false)
+  with_game(() => {
+    write_file("game.txt", transcripts.my_game)
+    running = start_resumed()
+    write_file("game.txt", "Buy rice.\n")
+    expect farewell_of(running, types_quit)
+      == "{changed_line}You leave the game unfinished. Goodbye!\n"
+    expect read_file("game.txt") == "Buy rice.\n"
+  })
+}

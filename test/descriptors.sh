@@ -48,3 +48,22 @@ echo G12 | timeout 60 "$PROGRAM" --resume pipe > out
 wait
 expect_unwritten pipe
 [ -p pipe ]
+
+# The input may be the pipe that the game came from. Leaving is an update too.
+cat game.txt | "$PROGRAM" --resume /dev/stdin > out
+diff - out <<'END'
+Tricks Before the Gong (seed 7)
+
+=== Round 1 of 4 ===
+
+Trick 3 of 12   (You 0, Sari 0, Wayan 1, Dewi 0)
+  . . .[o]. . . o . . . o . . . O   tempo 2, pot 1
+  Wayan plays G3. Tak-tak! The tempo quickens to 3.
+  Dewi plays G2. Dhung... The tempo slows to 2.
+Couldn't save to /dev/stdin.
+Your hand: B7 B11 | G8 G10 G12 | R1* R8 R9 R12 | S1*
+At tempo 2, this trick stops 2 beats short of a gong.
+Your turn. Follow Gambang: G8 G10 G12
+Couldn't save to /dev/stdin.
+You leave the game unfinished. Goodbye!
+END
