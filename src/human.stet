@@ -149,6 +149,16 @@ pub fn choose_move(
     last io.Reader.read_line(_, _) returned none or last parse_command(_) returned some(:quit)
   }
 
+  // However you leave, the game's file is updated after the last wait for you, so what the keeper
+  // then says of it isn't stale.
+  claim if fails Quit(_) {
+    after io.Reader.read_line(_, _) returned _ {
+      last Keeper.update(updated, current) returned _
+        and updated == keeper
+        and current == view.board.history()
+    }
+  }
+
   Console.print(display.hand_line(view.hand))
   Console.print(display.stakes_line(view.board))
   loop {

@@ -66,6 +66,14 @@ pub fn Keeper.save_as(edit self, name: Str, current: [Card]) -> Text {
 
 // Brings the game's file up to date, if it has one.
 pub fn Keeper.update(edit self, current: [Card]) {
+  // The game is then called saved just if this call has written it, and under that name.
+  claim (@saved_in() is not none) == (Keeper.write returned _)
+  claim before Keeper.write(keeper, name, written) {
+    keeper == old self and name == old @name and written == current
+  }
+
+  claim @name == old @name and (@name is none or Keeper.write called)
+
   name = @name else return
   @write(name, current) catch e { Console.print(failure_line(name, e)) }
 }
@@ -96,6 +104,13 @@ fn Keeper.write(edit self, name: Str, current: [Card]) {
   }
 
   claim before io.save_new(path) { path.bytes == path_of(name).bytes }
+
+  // What's written is the game as it stands.
+  claim before Snapshot.replace_if_unchanged(_, _, data) {
+    data == (old self).file_contents(current)
+  }
+
+  claim before io.save_new(_, data) { data == (old self).file_contents(current) }
 
   // A name only becomes the game's, and the game is only called saved, once it's been written
   // there.

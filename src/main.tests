@@ -681,12 +681,15 @@ fn Sharer.check(edit self, line: Str, is_disk_full: Bool) {
   } else {
     failure = if is_its_own { "Couldn't save to game.txt.\n" } else { changed_line + "" }
     expect read_file("game.txt") == before and reply.count(failure) == 1
-    expect reply.replace(failure, "") == undisturbed.replace("Saved to game.txt.\n", "")
+    expect reply.replace(failure, "") == undisturbed
+      .replace("Saved to game.txt.\n", "")
+      .replace("Your game is saved in game.txt.", "You leave the game unfinished.")
   }
 }
 
 test "whatever else uses its file, a game replaces just what it last read or wrote there" (
   events: Events,
+  is_full_on_leaving: Bool,
 ) with scenarios {
   with_game(() => {
     write_file("game.txt", transcripts.my_game)
@@ -704,7 +707,7 @@ test "whatever else uses its file, a game replaces just what it last read or wro
       }
     }
 
-    for edit run in runs { run.check("save game.txt", false) }
+    for edit run in runs { run.check("quit", is_full_on_leaving) }
   })
 }
 
