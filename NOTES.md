@@ -25,6 +25,7 @@
 12. Changing the level never changes a hand, a card that's been played or a score.
 13. A game whose level is never changed plays as it did before there was a `level` command, and saves
     from then still open.
+14. When you're told on leaving that your game is saved, that file holds it as it stands.
 
 ## Other rules
 - Each round starts on the great gong's beat, at tempo 2, with an empty pot.
@@ -52,10 +53,9 @@
 - A write that the disk reports as failed may have landed anyway. So until one succeeds, what such a
   write was saving counts as this run's own too. One that a full disk refused doesn't.
 - An update never waits on a pipe or a terminal. It does wait while another run is writing the file.
-- A failed update prints `Couldn't save to NAME.` just before your hand, before the verdict, or after
-  `The level is now hard.` It's tried again at your next turn.
-- Leaving says that the game is saved unless the latest write to its file failed, whether that was an
-  update or a `save` to the same name. A failed `save` to another name doesn't count.
+- A failed update prints its line just before your hand, the verdict or the farewell, or after
+  `The level is now hard.` A game whose last write fails still ends, and exits with 0.
+- Input that can't be read isn't leaving, and nor is Ctrl-C, so neither updates the file.
 - A resumed game shows the title, the latest totals, the round's heading and the current trick. A
   finished one shows the title, the totals and the verdict, and its file isn't written.
 - `--resume` with `--seed`, `--level`, `--rounds` or `--watch` is a wrong option, even at the default.

@@ -41,9 +41,11 @@ plays the rest of the round by that rule of thumb.
 ## Taking back, saving and resuming
 `undo` takes back your last card and everything played since, as often as you like within a round.
 
-`save NAME` writes the game to a new file, and from then on updates it before each of your turns and
-at the game's end. `--resume NAME` goes on with it, and keeps it in the same file. The file has four
-lines of heading, and then every card played, a trick to a line. Only the last line may be short.
+`save NAME` writes the game to a new file, and from then on updates it before each of your turns, at
+the game's end, and when you leave by `quit` or the end of the input. You're only told that your game
+is saved if that last update succeeds. `--resume NAME` goes on with it, and keeps it in the same file.
+The file has four lines of heading, and then every card played, a trick to a line. Only the last line
+may be short.
 
     Tricks Before the Gong
     seed 7

@@ -165,7 +165,7 @@ pub fn choose_move(
     invariant has_only_level_set(keeper, old keeper)
 
     Console.print(display.prompt_line(view))
-    line = input.read_line() else fail Quit {}
+    line = input.read_line() else break
     command = parse_command(line) else {
       Console.print("That isn't a card or a command. Type help for a list.")
       continue
@@ -191,7 +191,10 @@ pub fn choose_move(
       }
       :rules => Console.print(rules)
       :help => Console.print(help)
-      :quit => fail Quit {}
+      :quit => break
     }
   }
+
+  keeper.update(view.board.history())
+  fail Quit {}
 }

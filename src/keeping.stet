@@ -30,8 +30,7 @@ pub fn open(name: Str) -> (Record, Keeper) {
 
   contents = io.read(path_of(name))
   saved = Record.read(contents.utf8_lossy())
-  finished = Record { game: saved.game }
-  (saved, Keeper { finished, name, is_written: true, own_contents: [contents] })
+  (saved, Keeper { finished: Record { game: saved.game }, name, own_contents: [contents] })
 }
 
 pub fn Keeper.finish_round(edit self, history: [Card]) {
@@ -44,7 +43,7 @@ pub fn Keeper.level(self) -> Level { @finished.game.level }
 
 pub fn Keeper.set_level(edit self, level: Level) { @finished.game.level = level }
 
-// The file that has the game as it stands, if any does.
+// The game's file, if the latest write to it succeeded. Update it first, since it may have changed.
 pub fn Keeper.saved_in(self) -> Text? {
   if @is_written { @name } else { none }
 }

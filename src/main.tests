@@ -258,12 +258,13 @@ test "a failed write is reported, and the game isn't called saved until one succ
     expect reply_to(running, line).contains("Couldn't save to a.\nYour ")
     expect read_file("a") == heading
 
-    set_free_bytes(1_000_000)
     if is_mended {
+      set_free_bytes(1_000_000)
       expect not reply_to(running, "s4").contains("Couldn't")
       expect reply_to(running, "quit") == "Your game is saved in a. Goodbye!\n"
     } else {
-      expect reply_to(running, "quit") == "You leave the game unfinished. Goodbye!\n"
+      expect reply_to(running, "quit")
+        == "Couldn't save to a.\nYou leave the game unfinished. Goodbye!\n"
     }
   })
 }
@@ -576,13 +577,14 @@ test "a level that can't be saved is still set, and the failure is reported" wit
     expect reply_to(running, "level expert") == "Type level and easy, normal or hard.\n{prompt}"
     expect read_file("a") == heading
 
-    set_free_bytes(1_000_000)
     if is_mended {
+      set_free_bytes(1_000_000)
       expect reply_to(running, "level easy") == "The level is now easy.\n{prompt}"
       expect read_file("a") == heading.replace("normal", "easy")
       expect reply_to(running, "quit") == "Your game is saved in a. Goodbye!\n"
     } else {
-      expect reply_to(running, "quit") == "You leave the game unfinished. Goodbye!\n"
+      expect reply_to(running, "quit")
+        == "Couldn't save to a.\nYou leave the game unfinished. Goodbye!\n"
     }
   })
 }
@@ -832,5 +834,20 @@ test "leaving reports a file that's been changed, and doesn't call the game save
     expect farewell_of(running, types_quit)
       == "{changed_line}You leave the game unfinished. Goodbye!\n"
     expect read_file("game.txt") == "Buy rice.\n"
+  })
+}
+
+test "leaving saves what an earlier update couldn't" with scenarios {
+  types_quit = each(true, false)
+  with_game(() => {
+    running = start_command("--rounds 1 --seed 7")
+    _ = reply_to(running, "save a")
+    set_free_bytes(0)
+    expect reply_to(running, "b12").contains("Couldn't save to a.\n")
+    expect reply_to(running, "level easy").contains("Couldn't save to a.\n")
+
+    set_free_bytes(1_000_000)
+    expect farewell_of(running, types_quit) == "Your game is saved in a. Goodbye!\n"
+    expect read_file("a") == heading.replace("normal", "easy") + "B12 B2 B9 B3\n"
   })
 }
