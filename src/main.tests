@@ -851,3 +851,42 @@ test "leaving saves what an earlier update couldn't" with scenarios {
     expect read_file("a") == heading.replace("normal", "easy") + "B12 B2 B9 B3\n"
   })
 }
+
+fn file_names() -> List<Text> { main_host().edit_disk(disk => disk.files.keys()).sorted() }
+
+test "a name with an arrow key, a tab or a delete in it is refused" with scenarios {
+  input = "save gme\u{1b}[D\u{1b}[Da.txt\nsave my\tgame\nsave game\u{7f}\nsave \u{1b}[A\nquit\n"
+  with_game(() => {
+    expect run_command("--seed 7", input: input)
+      == CommandResult { stdout: transcripts.control_keys }
+    expect file_names().is_empty()
+  })
+}
+
+test "a refused name leaves the game kept where it was" with scenarios {
+  input = "save game.txt\nB12\nsave other\u{1b}[D.txt\nS4\nquit\n"
+  with_game(() => {
+    expect run_command("--seed 7", input: input)
+      == CommandResult { stdout: transcripts.control_key_midway }
+    expect file_names() == ["game.txt"] and read_file("game.txt") == transcripts.my_game
+  })
+}
+
+test "a tilde, quotes and accents in a name are taken as they're typed" with scenarios {
+  input = "save ~/game.txt\nsave \"my game\"\nsave  gông.txt \nB12\nquit\n"
+  with_game(() => {
+    expect run_command("--seed 7", input: input) == CommandResult { stdout: transcripts.odd_names }
+    expect file_names() == ["\"my game\"", "gông.txt"]
+  })
+}
+
+test "an old save with a control key in its name still resumes, and is updated" with scenarios {
+  name = "gme\u{1b}[Da.txt"
+  with_game(() => {
+    write_file(name, heading)
+    run = run_command("--resume '{name}'", input: "save {name}\nB12\n")
+    expect run.stdout.contains("That name has a control key in it.")
+    expect run.stdout.ends_with("Your game is saved in {name}. Goodbye!\n")
+    expect read_file(name) == heading + "B12 B2 B9 B3\n"
+  })
+}

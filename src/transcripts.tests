@@ -776,3 +776,95 @@ pub const handwritten = """
   Your game is saved in hand.txt. Goodbye!
 
   """
+
+pub const control_keys = """
+  {welcome}
+  === Round 1 of 4 ===
+
+  Trick 1 of 12   (You 0, Sari 0, Wayan 0, Dewi 0)
+    . . . o . . . o . . . o . . .[O]  tempo 2, pot 0
+  Your hand: B7 B11 B12 | G8 G10 G12 | R1* R8 R9 R12 | S1* S4
+  At tempo 2, this trick stops 2 beats short of a gong.
+  Your turn. Lead any card.
+  That name has a control key in it. Type it again.
+  Your turn. Lead any card.
+  That name has a control key in it. Type it again.
+  Your turn. Lead any card.
+  That name has a control key in it. Type it again.
+  Your turn. Lead any card.
+  That name has a control key in it. Type it again.
+  Your turn. Lead any card.
+  You leave the game unfinished. Goodbye!
+
+  """
+
+pub const control_key_midway = """
+  {welcome}
+  === Round 1 of 4 ===
+
+  Trick 1 of 12   (You 0, Sari 0, Wayan 0, Dewi 0)
+    . . . o . . . o . . . o . . .[O]  tempo 2, pot 0
+  Your hand: B7 B11 B12 | G8 G10 G12 | R1* R8 R9 R12 | S1* S4
+  At tempo 2, this trick stops 2 beats short of a gong.
+  Your turn. Lead any card.
+  Saved to game.txt.
+  Your turn. Lead any card.
+    You play B12.
+    Sari plays B2. The drum holds the tempo at 2.
+    Wayan plays B9.
+    Dewi plays B3. Tak-tak! The tempo quickens to 3.
+    You win with B12. No gong, so the pot grows to 1.
+
+  Trick 2 of 12   (You 0, Sari 0, Wayan 0, Dewi 0)
+    . .[.]o . . . o . . . o . . . O   tempo 3, pot 1
+  Your hand: B7 B11 | G8 G10 G12 | R1* R8 R9 R12 | S1* S4
+  At tempo 3, this trick sounds a small gong, for 1 trick.
+  Your turn. Lead any card.
+  That name has a control key in it. Type it again.
+  Your turn. Lead any card.
+    You play S4.
+    Sari plays S7.
+    Wayan plays S12.
+    Dewi plays S2. Dhung... The tempo slows to 2.
+    Wayan wins with S12. (gong) Wayan collects 1 trick, leaving 1 in the pot.
+
+  Trick 3 of 12   (You 0, Sari 0, Wayan 1, Dewi 0)
+    . . .[o]. . . o . . . o . . . O   tempo 2, pot 1
+    Wayan plays G3. Tak-tak! The tempo quickens to 3.
+    Dewi plays G2. Dhung... The tempo slows to 2.
+  Your hand: B7 B11 | G8 G10 G12 | R1* R8 R9 R12 | S1*
+  At tempo 2, this trick stops 2 beats short of a gong.
+  Your turn. Follow Gambang: G8 G10 G12
+  Your game is saved in game.txt. Goodbye!
+
+  """
+
+pub const odd_names = """
+  {welcome}
+  === Round 1 of 4 ===
+
+  Trick 1 of 12   (You 0, Sari 0, Wayan 0, Dewi 0)
+    . . . o . . . o . . . o . . .[O]  tempo 2, pot 0
+  Your hand: B7 B11 B12 | G8 G10 G12 | R1* R8 R9 R12 | S1* S4
+  At tempo 2, this trick stops 2 beats short of a gong.
+  Your turn. Lead any card.
+  Couldn't save to ~/game.txt.
+  Your turn. Lead any card.
+  Saved to "my game".
+  Your turn. Lead any card.
+  Saved to gông.txt.
+  Your turn. Lead any card.
+    You play B12.
+    Sari plays B2. The drum holds the tempo at 2.
+    Wayan plays B9.
+    Dewi plays B3. Tak-tak! The tempo quickens to 3.
+    You win with B12. No gong, so the pot grows to 1.
+
+  Trick 2 of 12   (You 0, Sari 0, Wayan 0, Dewi 0)
+    . .[.]o . . . o . . . o . . . O   tempo 3, pot 1
+  Your hand: B7 B11 | G8 G10 G12 | R1* R8 R9 R12 | S1* S4
+  At tempo 3, this trick sounds a small gong, for 1 trick.
+  Your turn. Lead any card.
+  Your game is saved in gông.txt. Goodbye!
+
+  """
