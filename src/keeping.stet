@@ -90,6 +90,9 @@ fn Keeper.file_contents(self, current: [Card]) -> List<u8> {
 }
 
 fn Keeper.write(edit self, name: Str, current: [Card]) {
+  // No new name has a control character, which the player couldn't see or type again.
+  proved require @name == name or every byte in name.bytes { byte >= 32 and byte != 127 }
+
   // Both of these calls write a file whole or not at all, and only in place of what they're told to
   // expect. `io.save` replaces anything, and writes a name such as /dev/fd/3 in place.
   claim never uses files except [files.read, Snapshot.replace_if_unchanged, io.save_new]

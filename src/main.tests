@@ -890,3 +890,28 @@ test "an old save with a control key in its name still resumes, and is updated" 
     expect read_file(name) == heading + "B12 B2 B9 B3\n"
   })
 }
+
+test "a name is refused just if it has a control character, wherever that is" with scenarios {
+  (start, end) = each(("", "b"), ("a", "b"), ("a", ""))
+  with_game(() => {
+    running = start_command("--rounds 1 --seed 7")
+    for code in 0..=255 {
+      key = Char(u8(code))
+      if key is '\n' | '/' { continue }  // These end the line, and name a folder.
+
+      is_dropped = key is ' ' | '\t' | '\r' | '\u{c}' and (start == "" or end == "")
+      name = if is_dropped { "{start}{end}" } else { "{start}{key}{end}" }
+      reply = reply_to(running, "save {start}{key}{end}")
+      if (code <= 31 or code == 127) and not is_dropped {
+        expect reply
+          == "That name has a control key in it. Type it again.\nYour turn. Lead any card.\n"
+      } else {
+        expect reply == "Saved to {name}.\nYour turn. Lead any card.\n"
+        expect read_file(name) == heading
+        scenarios.remove_file(name)
+      }
+
+      expect file_names().is_empty()
+    }
+  })
+}
