@@ -38,15 +38,18 @@
 - A line that isn't a legal card or a command is refused with the reason, and you're asked again. A
   blank line shows the commands. A line may be any length, and one that isn't UTF-8 is refused.
 - In what you type, surrounding spaces don't matter, nor does case outside a file's name, and a card
-  may end in `*`. `q` is `quit`, and `?` is `help`.
+  may end in `*`. Tabs, carriage returns and form feeds count as spaces there, so `save` only refuses
+  them inside a name. `q` is `quit`, and `?` is `help`.
 - `quit`, or the end of the input, leaves the game with no winner, and exits with 0. Input that can't
   be read exits with 1, a wrong option with 2, output that can't be written with 101, and a closed pipe
   with 141.
 - A game whose output can't be written plays on to its end, and only then reports the loss.
 - `undo` prints `You take back S4.`, and then that trick again from its heading. With no card of yours
   in the round, it prints `Nothing to take back in this round.`
-- `save` takes any path, and makes no folders. It refuses a missing name, a name that it can't write,
-  and one that anything else has, even a folder, a broken link or this game's earlier save.
+- `save` makes no folders. It refuses a missing name, a name that it can't write, and one that anything
+  else has, even a folder, a broken link or this game's earlier save.
+- `save` refuses a control character even in the name that an old save was resumed from. That file is
+  still updated.
 - A game's file is known by its name as it's spelled, so `./game.txt` is taken while the game is kept
   in `game.txt`.
 - A file is compared by its bytes, so one that's put back as this run left it is updated again.

@@ -58,6 +58,10 @@ may be short.
 You can write one by hand to set up a position, with any legal card for any player, and stop at
 anyone's turn. A file that breaks the form or the rules is refused with its first bad line.
 
+`save` refuses a name with a control character in it (codes 0 to 31, and 127), such as an arrow key
+leaves. Any other name is taken just as it's typed, so `~` isn't your home folder, and quotes become
+part of the name.
+
 A game only replaces its file while that holds just what this run last read or wrote there, or has been
 deleted. Otherwise an update, or `save` to the same name, leaves it alone and prints
 `Couldn't save to NAME: something else has changed it.` As after any failed write, play goes on, the

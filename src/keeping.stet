@@ -54,6 +54,9 @@ fn path_of(name: Str) -> Path { system.any_path(name) }
 // Returns what to tell the player. Here and below, `current` is the cards of an unfinished round.
 pub fn Keeper.save_as(edit self, name: Str, current: [Card]) -> Text {
   if name.is_empty() { return "Type save and a file name." }
+  if name.bytes.any(byte => byte is 0..=31 | 127) {
+    return "That name has a control key in it. Type it again."
+  }
 
   @write(name, current) catch e {
     if e.reason is :exists { return "{name} already exists. Choose another name." }
