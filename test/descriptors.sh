@@ -41,6 +41,13 @@ for name in $descriptors; do
   rm new
 done
 
+# From its own folder, a descriptor looks like a plain link. Once its file has been replaced, it seems
+# to lead to a missing "game.txt (deleted)", where the game mustn't be called saved.
+(exec 3< game.txt; cd /dev/fd; echo G12 | "$PROGRAM" --resume 3) > out
+[ "$(tail -n 1 out)" = "You leave the game unfinished. Goodbye!" ]
+[ ! -e "game.txt (deleted)" ]
+cmp game.txt before
+
 # An update doesn't wait for anyone to come to the other end of a pipe.
 mkfifo pipe
 timeout 60 sh -c 'cat game.txt > pipe' &
