@@ -55,6 +55,8 @@
 - A file is compared by its bytes, so one that's put back as this run left it is updated again.
 - A write that the disk reports as failed may have landed anyway. So until one succeeds, what such a
   write was saving counts as this run's own too. One that a full disk refused doesn't.
+- A descriptor that's named from inside its folder, as by `--resume 3` in /dev/fd, passes for a link. Its
+  file is replaced once, whole, and every later update reports that something else has changed it.
 - An update never waits on a pipe or a terminal. It does wait while another run is writing the file.
 - A failed update prints its line just before your hand, the verdict or the farewell, or after
   `The level is now hard.` A game whose last write fails still ends, and exits with 0.

@@ -164,5 +164,7 @@ fn replace_own(path: Path, own_contents: [List<u8>], text: [u8]) {
     return
   }
 
+  // Look first, since a descriptor's link names a missing file once its own has been replaced.
+  if io.stat(path) is not none { fail io.error(path, :changed) }
   Snapshot { bytes: none }.replace_if_unchanged(path, text)
 }
