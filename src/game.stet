@@ -294,6 +294,8 @@ fn Game.play_round(
       and keeper.finished.history == (old keeper).finished.history
     invariant rng_at_deal
       == if @players.has(:you) { @numbers_after(keeper.finished.history) } else { old rng }
+    invariant (last Game.play_card(_, after, _) returned _ and round == after)
+      or (last Game.replay returned after and round == after)
 
     view = round.view()
     if view.board.trick.cards.is_empty() {
