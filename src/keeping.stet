@@ -53,6 +53,13 @@ fn path_of(name: Str) -> Path { system.any_path(name) }
 
 // Returns what to tell the player. Here and below, `current` is the cards of an unfinished round.
 pub fn Keeper.save_as(edit self, name: Str, current: [Card]) -> Text {
+  // A name isn't taken before it's written to, and one that's refused changes nothing.
+  claim before Keeper.write(keeper, written_name, written) {
+    keeper == old self and written_name == name and written == current
+  }
+
+  claim Keeper.write called or self == old self
+
   if name.is_empty() { return "Type save and a file name." }
   if name.bytes.any(byte => byte is 0..=31 | 127) {
     return "That name has a control key in it. Type it again."
