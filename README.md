@@ -56,7 +56,8 @@ may be short.
     G3 G2
 
 You can write one by hand to set up a position, with any legal card for any player, and stop at
-anyone's turn. A file that breaks the form or the rules is refused with its first bad line.
+anyone's turn. A file that breaks the form or the rules is refused with its first bad line. But one
+that's cut inside its last card, as `R12` to `R1`, can read as another game.
 
 `save` refuses a name with a control character in it (codes 0 to 31, and 127), such as an arrow key
 leaves. Any other name is taken just as it's typed, so `~` isn't your home folder, and quotes become
@@ -65,7 +66,8 @@ part of the name.
 A game only replaces its file while that holds just what this run last read or wrote there, or has been
 deleted. Otherwise an update, or `save` to the same name, leaves it alone and prints
 `Couldn't save to NAME: something else has changed it.` As after any failed write, play goes on, the
-next update tries again, and `save` to a new name rescues the game.
+next update tries again, and `save` to a new name rescues the game. Runs of the game take turns at a
+file, but what another program writes in the instant between the check and the replacement is lost.
 
 A game that's resumed from a pipe, `/dev/stdin` or `/dev/fd/N` is never written back there. Each update
 prints `Couldn't save to NAME.` until you save it under a new name.
@@ -125,10 +127,17 @@ When you take back, resume or change the level:
 That "the cards so far" are the right ones is only tested: that a change of level loses none, that
 `undo` removes just your card and those after it, and that resuming plays all of the file's.
 
-When you save:
-- Files are only changed by the standard library's all-or-nothing writes.
-- A write can only replace a file under the name that the game is kept in. That `save` never takes over
-  the name of a file that's already there is only tested.
+When you save or leave:
+- Files are only changed by two of the standard library's writes: one for a free name, and one that's
+  told what the file has to hold. That those compare it, and write all or nothing, is only tested.
+- A write can only replace the file that the game is kept in, and only in place of contents that are
+  noted as this run's own. Resuming notes just what it read, and a write notes only the game that it
+  was writing. One that succeeds forgets the rest. Which failed writes are noted is only tested, and so
+  is that nothing else changes those notes.
+- `save` never writes to a new name that has a control character. That it takes other names is only
+  tested.
+- Leaving updates the game's file after the last line is read, with the cards on the board, and the
+  game counts as saved just if that write succeeded. The file's text and the farewell are only tested.
 
 ## What's only tested
 - What's printed. A separate referee replays whole games, and checks each line from the first round's
@@ -143,6 +152,11 @@ When you save:
   command. The owner's transcripts from then check that.
 - That a kill, a power cut or a failing disk leaves the earlier save or the new one, and that only one
   of two games gets a name that both ask for. Those run on a simulated disk.
+- That a game leaves alone what another run or program put in its file, says so, and writes a deleted
+  file again. Two runs on one file are played at random, and interleaved at each file operation. Its
+  own updates are failed at each call on the disk, and never taken for someone else's change.
+- That nothing is written to `/dev/stdin`, `/dev/fd/N` or a pipe, and no update waits on one. That runs
+  on a real disk.
 - Reading what you type, and the exit codes.
 - That the same seed, level and cards from you give the same game, with or without hints.
 - That the shuffle favors no seat, and that every possible deal is as likely to be sampled.
