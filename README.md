@@ -31,7 +31,9 @@ Here is the second trick of `tmp/main --seed 7`, if you type `B12` and then `S4`
 - A small gong, on beat 4, 8 or 12, pays the trick's winner half the pot, rounded up. The great gong,
   on beat 16, pays it all. The last trick sounds the great gong on any beat.
 - A 1, 2 or 3 is a drum, which sets the tempo to its number, starting with the trick that it's in.
-- Whoever collects the most tricks over all the rounds wins.
+- Each round starts on the great gong's beat, at tempo 2, with an empty pot. You lead the first, and the
+  opening lead moves on one seat each round.
+- Whoever collects the most tricks over all the rounds wins, and players who tie share the game.
 
 Before each card, a computer player imagines 2, 20 or 400 deals of the cards that it can't see,
 depending on the level. It plays each one out by a rule of thumb, and picks the card that paid best.
