@@ -4,14 +4,12 @@ import sim
 import server/scenarios {
   CommandResult, HostProcess, main_host, read_file, run_command, start_command, write_file,
 }
-import ./cards { Card }
 import ./referee
+import ./sessions {
+  changed_line, computers, every_card, expect_resumed, heading, latest_trick, offered, output_for,
+  reply_to, set_free_bytes, start_resumed, with_game, with_you, yours_in,
+}
 import ./transcripts
-
-const computers: List<Str> = ["Ketut", "Sari", "Wayan", "Dewi"]
-const with_you: List<Str> = ["You", "Sari", "Wayan", "Dewi"]
-
-fn with_game(scene: fn()) { scenarios.run(main, autostart: false, scene) }
 
 test "four computer players keep to the rules" (seed: u64) with scenarios {
   with_game(() => {
@@ -35,12 +33,6 @@ test "a wrong option is refused before any card is dealt" with scenarios {
     run = run_command(arguments)
     expect run.exit_code == 2 and run.stdout == ""
   })
-}
-
-// Typing the whole deck once for each trick is sure to finish a game, with many refusals on the
-// way.
-fn every_card(trick_count: Size) -> Text {
-  cards.deck().map(card => "{card}\n").join("").repeat(trick_count)
 }
 
 test "a person who tries every card can only play legal ones" (seed: u64) with scenarios {
@@ -97,13 +89,6 @@ test "each level plays the same deal its own way, and normal is the default" wit
       expect referee.deals_in(game, computers) == referee.deals_in(games[0], computers)
     }
   })
-}
-
-// Seed 7 deals you B7 B11 B12 G8 G10 G12 R1 R8 R9 R12 S1 S4.
-fn output_for(input: Str) -> Text {
-  run = run_command("--rounds 1 --seed 7", input: input)
-  expect run.exit_code == 0 and run.stderr == ""
-  run.stdout
 }
 
 test "a refused line says why, and the player is asked again" with scenarios {
@@ -203,9 +188,6 @@ test "a game is saved under a free name, and kept up to date there" with scenari
   })
 }
 
-// The heading of the games that `output_for` plays.
-const heading = "Tricks Before the Gong\nseed 7\nlevel normal\nrounds 1\n"
-
 test "a card that's taken back leaves the file too" with scenarios {
   with_game(() => {
     _ = output_for("save a\nb12\ns4\nundo\n")
@@ -231,19 +213,6 @@ test "a finished game's file has every card that was announced" (seed: u64) with
     expect read_file("a")
       == "Tricks Before the Gong\nseed {seed}\nlevel easy\nrounds 2\n{tricks.join("")}"
   })
-}
-
-// Types a line into a running game, and returns what it prints in reply.
-fn reply_to(running: HostProcess, line: Str) -> Text {
-  scenarios.wait(1s)
-  before = running.stdout().size
-  running.type_text("{line}\n")
-  scenarios.wait(1s)
-  running.stdout()[before..]
-}
-
-fn set_free_bytes(count: Int) {
-  main_host().edit_disk(disk => { disk.free_bytes = count })
 }
 
 test "a failed write is reported, and the game isn't called saved until one succeeds"
@@ -293,10 +262,6 @@ test "whatever interrupts a write, the file is a whole save, and others are unto
     if run.stdout.contains("Your game is saved") { expect read_file("a") == saves[1] }
     for name in ["a.tmp", ".a", "a~"] { expect read_file(name) == "Buy rice.\n" }
   })
-}
-
-fn expect_resumed(name: Str, input: Str, stdout: Str) {
-  expect run_command("--resume '{name}'", input: input) == CommandResult { stdout }
 }
 
 test "a resumed game goes on from its trick, and its cards can still be taken back" with scenarios {
@@ -360,20 +325,6 @@ test "a resumed game takes no other option, even at its default" with scenarios 
   })
 }
 
-// What was printed from the latest trick's heading on, up to the prompt.
-fn latest_trick(output: Str) -> Text {
-  trick = output.split_text("\nTrick ").last() else panic("nothing was printed")
-  trick.trim_suffix("You leave the game unfinished. Goodbye!\n")
-}
-
-// The cards that you're offered at the latest prompt.
-fn offered(trick: Str) -> List<Text> {
-  list = trick.cut_text("Follow ").1 else trick.cut_text("Your hand: ").1 else panic("no prompt")
-  list.lines()[0]
-    .words()
-    .filter_map(word => Card.parse(word.trim_suffix("*")).map(card => "{card}"))
-}
-
 test "however a game is resumed and taken back, it's the game that's played straight through" (
   seed: u64,
 ) with scenarios {
@@ -420,12 +371,6 @@ test "however a game is resumed and taken back, it's the game that's played stra
     expect running.exit_code() == 0 and read_file("a") == read_file("b")
     expect shown.cut_text("  You play").1 == latest_trick(straight).cut_text("  You play").1
   })
-}
-
-// The cards that you played.
-fn yours_in(output: Str) -> List<Text> {
-  output.lines()
-    .filter_map(line => line.strip_prefix("  You play ").map(rest => "{rest.cut('.').0}"))
 }
 
 test "a game goes on in the same way from wherever its file stops" with scenarios {
@@ -588,15 +533,6 @@ test "a level that can't be saved is still set, and the failure is reported" wit
     }
   })
 }
-
-// Resumes game.txt, and waits for the first prompt.
-fn start_resumed() -> HostProcess {
-  running = start_command("--resume game.txt")
-  scenarios.wait(1s)
-  running
-}
-
-const changed_line = "Couldn't save to game.txt: something else has changed it.\n"
 
 test "of two runs on one file, the one that's behind leaves the other's cards alone"
     with scenarios {
