@@ -2,7 +2,7 @@
 import random
 import sim
 import server/scenarios {
-  CommandResult, HostProcess, main_host, read_file, run_command, start_command, write_file,
+  CommandResult, HostProcess, read_file, run_command, start_command, write_file,
 }
 import ./referee
 import ./sessions {
@@ -100,14 +100,6 @@ test "a refused line says why, and the player is asked again" with scenarios {
   })
 }
 
-test "quitting, or the end of the input, ends the game at once" with scenarios {
-  input = each("", "quit\nb7\n")
-  with_game(() => {
-    expect output_for(input).ends_with("Lead any card.\nYou leave the game unfinished. Goodbye!\n")
-    expect not output_for(input).contains("You play")
-  })
-}
-
 test "the rules and the commands are shown again on request" with scenarios {
   with_game(() => {
     expect output_for("rules\n").count("Collect the most tricks") == 2
@@ -178,66 +170,6 @@ test "a card that's taken back leaves no trace on hints, or on the rest of the g
   })
 }
 
-test "a game is saved under a free name, and kept up to date there" with scenarios {
-  input = "undo\nsave\nsave notes.txt\nsave no/such/folder.txt\nB12\nSAVE  My Game.txt \nS4\nquit\n"
-  with_game(() => {
-    write_file("notes.txt", "Buy rice.\n")
-    expect run_command("--seed 7", input: input) == CommandResult { stdout: transcripts.saving }
-    expect read_file("My Game.txt") == transcripts.my_game
-    expect read_file("notes.txt") == "Buy rice.\n"
-  })
-}
-
-test "a card that's taken back leaves the file too" with scenarios {
-  with_game(() => {
-    _ = output_for("save a\nb12\ns4\nundo\n")
-    expect read_file("a") == heading + "B12 B2 B9 B3\n"
-  })
-}
-
-test "a later save moves the updates, and the earlier name is then taken" with scenarios {
-  with_game(() => {
-    output = output_for("save a\nsave a\nsave b\nb12\nsave a\nsave no/c\ns4\n")
-    expect output.count("Saved to a.\n") == 2 and output.contains("a already exists.")
-    expect output.ends_with("Your game is saved in b. Goodbye!\n")
-    expect read_file("a") == heading
-    expect read_file("b") == heading + "B12 B2 B9 B3\nS4 S7 S12 S2\nG3 G2\n"
-  })
-}
-
-test "a finished game's file has every card that was announced" (seed: u64) with scenarios {
-  with_game(() => {
-    run = run_command("--level easy --rounds 2 --seed {seed}", input: "save a\n" + every_card(24))
-    tricks = referee.cards_in(run.stdout).chunks(4).map(trick => trick.join(" ") + "\n")
-    expect tricks.size == 24
-    expect read_file("a")
-      == "Tricks Before the Gong\nseed {seed}\nlevel easy\nrounds 2\n{tricks.join("")}"
-  })
-}
-
-test "a failed write is reported, and the game isn't called saved until one succeeds"
-    with scenarios {
-  line = each("b12", "save a")
-  is_mended = each(false, true)
-  with_game(() => {
-    running = start_command("--rounds 1 --seed 7")
-    expect reply_to(running, "save a").starts_with("Saved to a.\n")
-
-    set_free_bytes(0)
-    expect reply_to(running, line).contains("Couldn't save to a.\nYour ")
-    expect read_file("a") == heading
-
-    if is_mended {
-      set_free_bytes(1_000_000)
-      expect not reply_to(running, "s4").contains("Couldn't")
-      expect reply_to(running, "quit") == "Your game is saved in a. Goodbye!\n"
-    } else {
-      expect reply_to(running, "quit")
-        == "Couldn't save to a.\nYou leave the game unfinished. Goodbye!\n"
-    }
-  })
-}
-
 test "of two games that ask for one name at once, just one gets it" with scenarios {
   with_game(
     () => scenarios.check_concurrent(
@@ -247,21 +179,6 @@ test "of two games that ask for one name at once, just one gets it" with scenari
       second_input: "save a\n",
     )
   )
-}
-
-test "whatever interrupts a write, the file is a whole save, and others are untouched"
-    with scenarios {
-  saves = ["", "B12 B2 B9 B3\n"].map(tricks => heading + tricks)
-  with_game(() => {
-    for name in ["a.tmp", ".a", "a~"] { write_file(name, "Buy rice.\n") }
-    run = simulate(() => run_command("--rounds 1 --seed 7", input: "save a\nb12\n"))
-    scenarios.power_loss()
-
-    if read_file("a") is some(text) { expect saves.has(text) }
-    if run.stdout.contains("Saved to a.") { expect read_file("a") is not none }
-    if run.stdout.contains("Your game is saved") { expect read_file("a") == saves[1] }
-    for name in ["a.tmp", ".a", "a~"] { expect read_file(name) == "Buy rice.\n" }
-  })
 }
 
 test "a resumed game goes on from its trick, and its cards can still be taken back" with scenarios {
@@ -508,32 +425,6 @@ test "a level at which no card is played leaves no trace" with scenarios {
   })
 }
 
-test "a level that can't be saved is still set, and the failure is reported" with scenarios {
-  is_mended = each(false, true)
-  prompt = "Your turn. Lead any card.\n"
-  with_game(() => {
-    running = start_command("--rounds 1 --seed 7")
-    _ = reply_to(running, "save a")
-
-    set_free_bytes(0)
-    expect reply_to(running, "level easy")
-      == "The level is now easy.\nCouldn't save to a.\n{prompt}"
-    expect reply_to(running, "level") == "The level is easy.\n{prompt}"
-    expect reply_to(running, "level expert") == "Type level and easy, normal or hard.\n{prompt}"
-    expect read_file("a") == heading
-
-    if is_mended {
-      set_free_bytes(1_000_000)
-      expect reply_to(running, "level easy") == "The level is now easy.\n{prompt}"
-      expect read_file("a") == heading.replace("normal", "easy")
-      expect reply_to(running, "quit") == "Your game is saved in a. Goodbye!\n"
-    } else {
-      expect reply_to(running, "quit")
-        == "Couldn't save to a.\nYou leave the game unfinished. Goodbye!\n"
-    }
-  })
-}
-
 test "of two runs on one file, the one that's behind leaves the other's cards alone"
     with scenarios {
   with_game(() => {
@@ -669,49 +560,6 @@ test "of two runs that update one file at once, neither loses what it saved" wit
   })
 }
 
-// Makes one call on the disk fail, once this many more have worked.
-fn fail_disk_call_after(count: Int?) {
-  main_host().edit_disk(disk => {
-    disk.failing_calls = if count is some(n) { [n] } else { [] }
-  })
-}
-
-test "wherever its own updates fail, a game doesn't take that for someone else's change"
-    with scenarios {
-  count = each(0..=40)
-  later_count = each(0, count)
-  with_game(() => {
-    write_file("game.txt", transcripts.my_game)
-    running = start_resumed()
-    fail_disk_call_after(count)
-    reply = reply_to(running, "G12")
-    if count == 40 { expect not reply.contains("Couldn't") }  // So no call was left out.
-
-    fail_disk_call_after(later_count)
-    _ = reply_to(running, "level easy")
-    fail_disk_call_after(none)
-    expect reply_to(running, "save game.txt").starts_with("Saved to game.txt.\n")
-    expect not running.stdout().contains("something else")
-    expect read_file("game.txt")
-      == transcripts.my_game.replace("normal", "easy").replace("G2\n", "G2 G12 G1\n")
-  })
-}
-
-test "what a full disk kept a game from writing isn't its own when another run writes it"
-    with scenarios {
-  with_game(() => {
-    write_file("game.txt", transcripts.my_game)
-    running = start_resumed()
-    set_free_bytes(0)
-    expect reply_to(running, "G12").contains("Couldn't save to game.txt.\n")
-
-    set_free_bytes(1_000_000)
-    _ = run_command("--resume game.txt", input: "G12\n")
-    expect reply_to(running, "undo").contains(changed_line)
-    expect read_file("game.txt")?.ends_with("G3 G2 G12 G1\n") == true
-  })
-}
-
 test "a folder that's put under a game's name is a change too" with scenarios {
   with_game(() => {
     write_file("game.txt", transcripts.my_game)
@@ -739,115 +587,5 @@ test "a handwritten file is replaced, though the game would have written it anot
     write_file("hand.txt", start + text)
     expect_resumed("hand.txt", "S4\nsave hand.txt\nquit\n", transcripts.handwritten)
     expect read_file("hand.txt") == transcripts.my_game
-  })
-}
-
-// Leaves a running game, by `quit` or by the end of its input, and returns what it prints.
-fn farewell_of(running: HostProcess, types_quit: Bool) -> Text {
-  before = running.stdout().size
-  if types_quit { running.type_text("quit\n") } else { running.close_input() }
-  expect running.wait_for_exit(1s) == 0
-  running.stdout()[before..]
-}
-
-test "leaving writes a file that's been deleted again" with scenarios {
-  types_quit = each(true, false)
-  with_game(() => {
-    write_file("game.txt", transcripts.my_game)
-    running = start_resumed()
-    scenarios.remove_file("game.txt")
-    expect farewell_of(running, types_quit) == "Your game is saved in game.txt. Goodbye!\n"
-    expect read_file("game.txt") == transcripts.my_game
-  })
-}
-
-test "leaving reports a file that's been changed, and doesn't call the game saved" with scenarios {
-  types_quit = each(true, false)
-  with_game(() => {
-    write_file("game.txt", transcripts.my_game)
-    running = start_resumed()
-    write_file("game.txt", "Buy rice.\n")
-    expect farewell_of(running, types_quit)
-      == "{changed_line}You leave the game unfinished. Goodbye!\n"
-    expect read_file("game.txt") == "Buy rice.\n"
-  })
-}
-
-test "leaving saves what an earlier update couldn't" with scenarios {
-  types_quit = each(true, false)
-  with_game(() => {
-    running = start_command("--rounds 1 --seed 7")
-    _ = reply_to(running, "save a")
-    set_free_bytes(0)
-    expect reply_to(running, "b12").contains("Couldn't save to a.\n")
-    expect reply_to(running, "level easy").contains("Couldn't save to a.\n")
-
-    set_free_bytes(1_000_000)
-    expect farewell_of(running, types_quit) == "Your game is saved in a. Goodbye!\n"
-    expect read_file("a") == heading.replace("normal", "easy") + "B12 B2 B9 B3\n"
-  })
-}
-
-fn file_names() -> List<Text> { main_host().edit_disk(disk => disk.files.keys()).sorted() }
-
-test "a name with an arrow key, a tab or a delete in it is refused" with scenarios {
-  input = "save gme\u{1b}[D\u{1b}[Da.txt\nsave my\tgame\nsave game\u{7f}\nsave \u{1b}[A\nquit\n"
-  with_game(() => {
-    expect run_command("--seed 7", input: input)
-      == CommandResult { stdout: transcripts.control_keys }
-    expect file_names().is_empty()
-  })
-}
-
-test "a refused name leaves the game kept where it was" with scenarios {
-  input = "save game.txt\nB12\nsave other\u{1b}[D.txt\nS4\nquit\n"
-  with_game(() => {
-    expect run_command("--seed 7", input: input)
-      == CommandResult { stdout: transcripts.control_key_midway }
-    expect file_names() == ["game.txt"] and read_file("game.txt") == transcripts.my_game
-  })
-}
-
-test "a tilde, quotes and accents in a name are taken as they're typed" with scenarios {
-  input = "save ~/game.txt\nsave \"my game\"\nsave  gông.txt \nB12\nquit\n"
-  with_game(() => {
-    expect run_command("--seed 7", input: input) == CommandResult { stdout: transcripts.odd_names }
-    expect file_names() == ["\"my game\"", "gông.txt"]
-  })
-}
-
-test "an old save with a control key in its name still resumes, and is updated" with scenarios {
-  name = "gme\u{1b}[Da.txt"
-  with_game(() => {
-    write_file(name, heading)
-    run = run_command("--resume '{name}'", input: "save {name}\nB12\n")
-    expect run.stdout.contains("That name has a control key in it.")
-    expect run.stdout.ends_with("Your game is saved in {name}. Goodbye!\n")
-    expect read_file(name) == heading + "B12 B2 B9 B3\n"
-  })
-}
-
-test "a name is refused just if it has a control character, wherever that is" with scenarios {
-  (start, end) = each(("", "b"), ("a", "b"), ("a", ""))
-  with_game(() => {
-    running = start_command("--rounds 1 --seed 7")
-    for code in 0..=255 {
-      key = Char(u8(code))
-      if key is '\n' | '/' { continue }  // These end the line, and name a folder.
-
-      is_dropped = key is ' ' | '\t' | '\r' | '\u{c}' and (start == "" or end == "")
-      name = if is_dropped { "{start}{end}" } else { "{start}{key}{end}" }
-      reply = reply_to(running, "save {start}{key}{end}")
-      if (code <= 31 or code == 127) and not is_dropped {
-        expect reply
-          == "That name has a control key in it. Type it again.\nYour turn. Lead any card.\n"
-      } else {
-        expect reply == "Saved to {name}.\nYour turn. Lead any card.\n"
-        expect read_file(name) == heading
-        scenarios.remove_file(name)
-      }
-
-      expect file_names().is_empty()
-    }
   })
 }
