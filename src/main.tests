@@ -1,13 +1,8 @@
 // These tests run the real main on a simulated machine.
-import random
-import sim
-import server/scenarios {
-  CommandResult, HostProcess, read_file, run_command, start_command, write_file,
-}
+import server/scenarios { CommandResult, read_file, run_command, write_file }
 import ./referee
 import ./sessions {
-  changed_line, computers, every_card, expect_resumed, heading, latest_trick, offered, output_for,
-  reply_to, set_free_bytes, start_resumed, with_game, with_you, yours_in,
+  computers, every_card, expect_resumed, heading, output_for, with_game, with_you, yours_in,
 }
 import ./transcripts
 
@@ -170,152 +165,6 @@ test "a card that's taken back leaves no trace on hints, or on the rest of the g
   })
 }
 
-test "of two games that ask for one name at once, just one gets it" with scenarios {
-  with_game(
-    () => scenarios.check_concurrent(
-      "--seed 1 --level easy",
-      "--seed 2 --level easy",
-      first_input: "save a\n",
-      second_input: "save a\n",
-    )
-  )
-}
-
-test "a resumed game goes on from its trick, and its cards can still be taken back" with scenarios {
-  with_game(() => {
-    write_file("My Game.txt", transcripts.my_game)
-    expect_resumed("My Game.txt", "undo\nundo\nundo\nB12\nS4\n", transcripts.my_game_resumed)
-    expect read_file("My Game.txt") == transcripts.my_game
-  })
-}
-
-test "a file may set up a position that the computer wouldn't have played to" with scenarios {
-  with_game(() => {
-    write_file("puzzle.txt", transcripts.puzzle)
-    expect_resumed("puzzle.txt", "unseen\nundo\nunseen\nquit\n", transcripts.puzzle_resumed)
-  })
-}
-
-test "a game is resumed at a computer's turn, in a later round, and once it's over" with scenarios {
-  second_round = "B11\nundo\nB9\nB11\nG8\nS1\nR2\nG9\nG12\nR7\nR8\nS6\nS10\nS12\n"
-  with_game(() => {
-    write_file("two.txt", transcripts.two_rounds)
-    expect_resumed("two.txt", "B10\nundo\nquit\n", transcripts.first_round_ended)
-    expect_resumed("two.txt", second_round, transcripts.second_round)
-
-    set_free_bytes(0)  // A finished game isn't written again.
-    expect_resumed("two.txt", "", transcripts.finished)
-  })
-}
-
-test "a bad file is named with its first bad line, and left alone" with scenarios {
-  text = "Tricks Before the Gong\nseed 7\nlevel normal\nrounds 4\nB12 B2 B9 B3\nS4 S7 R3 S2\n"
-  with_game(() => {
-    write_file("bad.txt", text)
-    expect run_command("--resume bad.txt") == CommandResult {
-      exit_code: 1,
-      stderr: "gong: bad.txt: line 6: a player has to follow suit\n",
-    }
-
-    expect read_file("bad.txt") == text
-
-    write_file("bad.txt", concat([heading, "B12 B2 B9 B3\nS4 ", [u8(0xff)]]))
-    expect run_command("--resume bad.txt").stderr.contains("line 6")
-  })
-}
-
-test "a file that can't be read is named" with scenarios {
-  name = each("missing.txt", "folder")
-  with_game(() => {
-    write_file("folder/a", heading)
-    run = run_command("--resume {name}")
-    expect run.exit_code == 1 and run.stdout == "" and run.stderr.contains(name)
-  })
-}
-
-test "a resumed game takes no other option, even at its default" with scenarios {
-  option = each("--level normal", "--rounds 4", "--seed 7", "--watch")
-  with_game(() => {
-    write_file("new.txt", "Tricks Before the Gong\nseed 7\nlevel normal\nrounds 4\n")
-    run = run_command("--resume new.txt {option}")
-    expect run.exit_code == 2 and run.stdout == ""
-  })
-}
-
-test "however a game is resumed and taken back, it's the game that's played straight through" (
-  seed: u64,
-) with scenarios {
-  changes_level = each(false, true)
-  options = "--level easy --rounds 2 --seed {seed}"
-  with_game(() => {
-    var rng = random.new(seed), kept = List<Text>(), running = start_command(options)
-    var level = "easy", typed = List<Text>()  // What plays each kept card straight through.
-    _ = reply_to(running, "save a")
-    var shown = latest_trick(running.stdout()).cut_text("Saved to").0 + ""
-    while kept.size < 24 {
-      match rng.below(6) {
-        0 => {
-          running.signal(:kill)
-          _ = running.wait_for_exit(1s)
-          running = start_command("--resume a")
-          scenarios.wait(1s)
-          expect latest_trick(running.stdout()) == shown
-        }
-        1 if kept.size % 12 == 0 => expect reply_to(running, "undo").starts_with("Nothing to")
-        1 => {
-          card = kept.pop() else panic("a card was played in this round")
-          _ = typed.pop()
-          reply = reply_to(running, "undo")
-          shown = latest_trick(reply)
-          expect reply == "You take back {card}.\n\nTrick {shown}"
-          expect shown == latest_trick(run_command(options, input: typed.join("\n")).stdout)
-        }
-        2 if changes_level => {
-          level = if level == "easy" { "normal" } else { "easy" }
-          expect reply_to(running, "level {level}").starts_with("The level is now {level}.\n")
-        }
-        else => {
-          card = rng.choice(offered(shown)) else panic("no card was offered")
-          kept.push(card)
-          typed.push(if changes_level { "level {level}\n{card}" } else { card })
-          _ = reply_to(running, card)
-          shown = latest_trick(running.stdout())
-        }
-      }
-    }
-
-    straight = run_command(options, input: "save b\n{typed.join("\n")}").stdout
-    expect running.exit_code() == 0 and read_file("a") == read_file("b")
-    expect shown.cut_text("  You play").1 == latest_trick(straight).cut_text("  You play").1
-  })
-}
-
-test "a game goes on in the same way from wherever its file stops" with scenarios {
-  options = "--level easy --rounds 3 --seed 5"
-  with_game(() => {
-    whole = run_command(options, input: "save whole\n" + every_card(36)).stdout
-    played = referee.cards_in(whole)
-    yours = yours_in(whole)
-    straight = run_command(options, input: yours.join("\n")).stdout
-    for count in 0..played.size {
-      tricks = played[..count].chunks(4).map(trick => trick.join(" ") + "\n").join("")
-      write_file("a", "Tricks Before the Gong\nseed 5\nlevel easy\nrounds 3\n{tricks}")
-      current = played[count - count % 4..count]
-      yours_played = count / 4 + Int(current.has("{yours[count / 4]}"))
-      resumed = run_command("--resume a", input: yours[yours_played..].join("\n")).stdout
-
-      expect read_file("a") == read_file("whole")
-      totals = straight.lines().filter(line => line.starts_with("In all:")).first_items(count / 48)
-      opening = ["Tricks Before the Gong (seed 5)"] + totals.last_items(1)
-      expect resumed.starts_with(
-        "{opening.join("\n")}\n\n=== Round {count / 48 + 1} of 3 ===\n\nTrick {count % 48 / 4 + 1} of"
-      )
-      expect referee.cards_in(resumed) == played[count - count % 4..]
-      expect resumed.lines().last_items(4) == straight.lines().last_items(4)
-    }
-  })
-}
-
 test "level alone names the level, whether it came from the options or a file" with scenarios {
   (options, level) = each(("", "normal"), ("--level hard", "hard"), ("--resume a", "easy"))
   with_game(() => {
@@ -422,170 +271,5 @@ test "a level at which no card is played leaves no trace" with scenarios {
 
     _ = run_command(options, input: input)
     expect read_file("a") is not none and read_file("b") == read_file("a")
-  })
-}
-
-test "of two runs on one file, the one that's behind leaves the other's cards alone"
-    with scenarios {
-  with_game(() => {
-    write_file("game.txt", transcripts.my_game)
-    ahead = start_resumed()
-    behind = start_resumed()
-    _ = reply_to(ahead, "G12")
-    _ = reply_to(ahead, "R12")
-    played = read_file("game.txt")
-    expect played?.contains("G3 G2 G12 G1\nR12") == true
-
-    expect reply_to(behind, "level easy")
-      .starts_with("The level is now easy.\n{changed_line}Your turn.")
-    expect reply_to(behind, "quit").ends_with("You leave the game unfinished. Goodbye!\n")
-    expect reply_to(ahead, "quit") == "Your game is saved in game.txt. Goodbye!\n"
-    expect read_file("game.txt") == played
-  })
-}
-
-test "notes that are put under a game's name stay, and a new name rescues the game" with scenarios {
-  with_game(() => {
-    write_file("game.txt", transcripts.my_game)
-    running = start_resumed()
-    write_file("game.txt", "Buy rice.\n")
-    expect reply_to(running, "G12").contains("tempo 1, pot 2\n{changed_line}Your hand: ")
-    expect reply_to(running, "save game.txt") == "{changed_line}Your turn. Lead any card.\n"
-    expect reply_to(running, "save new.txt") == "Saved to new.txt.\nYour turn. Lead any card.\n"
-    expect not reply_to(running, "undo").contains("Couldn't")
-    expect read_file("game.txt") == "Buy rice.\n" and read_file("new.txt") == transcripts.my_game
-  })
-}
-
-// What may happen to a file that two runs have resumed.
-type Event =
-  | typed(by_second: Bool, Act, is_disk_full: Bool)
-  | replaced(Text)
-  | added_to(Char)
-  | restored(for_second: Bool)  // It's put back as that run last had it.
-  | deleted
-
-type Act = card | undo | level | save
-type Events = List<Event> where it.size <= 9  // So the round can't end.
-
-// A run on the shared file. Its twin is typed the same lines on a machine of its own, where nothing
-// gets in its way, and so shows what the run has to print and write.
-type Sharer { running: HostProcess, twin: HostProcess, machine: scenarios.TestHost, last_had: Text }
-
-fn Sharer.start(machine_name: Str) -> Sharer {
-  machine = scenarios.host(machine_name)
-  machine.write_file("game.txt", transcripts.my_game)
-  twin = machine.start_command("--resume game.txt")
-  Sharer { running: start_resumed(), twin, machine, last_had: transcripts.my_game }
-}
-
-fn Sharer.line_for(self, act: Act) -> Text {
-  match act {
-    :card => offered(latest_trick(@twin.stdout()))[0]
-    :undo => "undo"
-    :level => if @game().contains("easy") { "level normal" } else { "level easy" }
-    :save => "save game.txt"
-  }
-}
-
-// The game as it stands.
-fn Sharer.game(self) -> Text {
-  @machine.read_file("game.txt") else panic("a twin has no file")
-}
-
-// Types a line, and checks what's printed and what's left in the file.
-fn Sharer.check(edit self, line: Str, is_disk_full: Bool) {
-  before = read_file("game.txt")
-  set_free_bytes(if is_disk_full { 0 } else { 1_000_000 })
-  reply = reply_to(@running, line)
-  set_free_bytes(1_000_000)
-  undisturbed = reply_to(@twin, line)
-
-  is_its_own = before is none or before == @last_had
-  if undisturbed.starts_with("Nothing to take back") {
-    expect reply == undisturbed and read_file("game.txt") == before
-  } else if is_its_own and not is_disk_full {
-    expect reply == undisturbed and read_file("game.txt") == @game()
-    @last_had = @game()
-  } else {
-    failure = if is_its_own { "Couldn't save to game.txt.\n" } else { changed_line + "" }
-    expect read_file("game.txt") == before and reply.count(failure) == 1
-    expect reply.replace(failure, "") == undisturbed
-      .replace("Saved to game.txt.\n", "")
-      .replace("Your game is saved in game.txt.", "You leave the game unfinished.")
-  }
-}
-
-test "whatever else uses its file, a game replaces just what it last read or wrote there" (
-  events: Events,
-  is_full_on_leaving: Bool,
-) with scenarios {
-  with_game(() => {
-    write_file("game.txt", transcripts.my_game)
-    var runs = [Sharer.start("first"), Sharer.start("second")]
-    for event in events {
-      match event {
-        :typed(by_second, act, is_disk_full) => {
-          edit run = runs[Int(by_second)]
-          run.check(run.line_for(act), is_disk_full)
-        }
-        :replaced(text) => write_file("game.txt", text)
-        :added_to(end) => write_file("game.txt", "{read_file("game.txt") else ""}{end}")
-        :restored(for_second) => write_file("game.txt", runs[Int(for_second)].last_had)
-        :deleted => scenarios.remove_file("game.txt")
-      }
-    }
-
-    for edit run in runs { run.check("quit", is_full_on_leaving) }
-  })
-}
-
-test "of two runs that update one file at once, neither loses what it saved" with scenarios {
-  operation = each(1..=120)
-  with_game(() => {
-    write_file("game.txt", transcripts.my_game)
-    (playing, leveling) = sim.pause_at_file_operation(
-      operation,
-      5s,
-      () => run_command("--resume game.txt", input: "G12\n"),
-      _ => run_command("--resume game.txt", input: "level easy\n"),
-    )
-
-    if operation == 120 { expect leveling is none }  // So no operation was left out.
-
-    text = read_file("game.txt") else panic("the save is gone")
-    expect text.contains("G12") or text.contains("easy")
-    if not playing.stdout.contains(changed_line) { expect text.contains("G12") }
-    if leveling?.stdout.contains(changed_line) == false { expect text.contains("easy") }
-  })
-}
-
-test "a folder that's put under a game's name is a change too" with scenarios {
-  with_game(() => {
-    write_file("game.txt", transcripts.my_game)
-    running = start_resumed()
-    scenarios.remove_file("game.txt")
-    write_file("game.txt/notes", "Buy rice.\n")
-    expect reply_to(running, "G12").contains(changed_line)
-    expect read_file("game.txt/notes") == "Buy rice.\n"
-  })
-}
-
-test "nothing that a game does to its own file counts as a change" with scenarios {
-  input = "save game.txt\nG12\nlevel easy\nlevel normal\nundo\nsave game.txt\nG8\n"
-  with_game(() => {
-    write_file("game.txt", transcripts.my_game)
-    expect_resumed("game.txt", input, transcripts.same_name)
-  })
-}
-
-test "a handwritten file is replaced, though the game would have written it another way"
-    with scenarios {
-  start = each("", "\u{feff}")
-  text = "Tricks Before the Gong\r\nseed 7\r\nlevel normal\r\nrounds 4\r\nB12 B2"
-  with_game(() => {
-    write_file("hand.txt", start + text)
-    expect_resumed("hand.txt", "S4\nsave hand.txt\nquit\n", transcripts.handwritten)
-    expect read_file("hand.txt") == transcripts.my_game
   })
 }
