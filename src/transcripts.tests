@@ -1,4 +1,4 @@
-// Whole sessions and saved games, as the owner wrote them out. main.tests plays them.
+// Whole sessions and saved games, as the owner wrote them out.
 
 const welcome = """
   Tricks Before the Gong (seed 7)
