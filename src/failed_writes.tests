@@ -1,6 +1,9 @@
 // What a game prints and leaves in its file when the disk is full, fails or loses power.
-import server/scenarios { main_host, read_file, run_command, start_command, write_file }
-import ./sessions { changed_line, heading, reply_to, set_free_bytes, start_resumed, with_game }
+import server/scenarios { main_host, read_file, run_command, write_file }
+import ./sessions {
+  changed_line, heading, heading_of, reply_to, saved_farewell, set_disk_full, start_resumed,
+  start_with_full_disk, unsaved_farewell, with_game, with_saved_game,
+}
 import ./transcripts
 
 test "a failed write is reported, and the game isn't called saved until one succeeds"
@@ -8,20 +11,16 @@ test "a failed write is reported, and the game isn't called saved until one succ
   line = each("b12", "save a")
   is_mended = each(false, true)
   with_game(() => {
-    running = start_command("--rounds 1 --seed 7")
-    expect reply_to(running, "save a").starts_with("Saved to a.\n")
-
-    set_free_bytes(0)
+    running = start_with_full_disk()
     expect reply_to(running, line).contains("Couldn't save to a.\nYour ")
     expect read_file("a") == heading
 
     if is_mended {
-      set_free_bytes(1_000_000)
+      set_disk_full(false)
       expect not reply_to(running, "s4").contains("Couldn't")
-      expect reply_to(running, "quit") == "Your game is saved in a. Goodbye!\n"
+      expect reply_to(running, "quit") == saved_farewell("a")
     } else {
-      expect reply_to(running, "quit")
-        == "Couldn't save to a.\nYou leave the game unfinished. Goodbye!\n"
+      expect reply_to(running, "quit") == "Couldn't save to a.\n{unsaved_farewell}"
     }
   })
 }
@@ -30,10 +29,7 @@ test "a level that can't be saved is still set, and the failure is reported" wit
   is_mended = each(false, true)
   prompt = "Your turn. Lead any card.\n"
   with_game(() => {
-    running = start_command("--rounds 1 --seed 7")
-    _ = reply_to(running, "save a")
-
-    set_free_bytes(0)
+    running = start_with_full_disk()
     expect reply_to(running, "level easy")
       == "The level is now easy.\nCouldn't save to a.\n{prompt}"
     expect reply_to(running, "level") == "The level is easy.\n{prompt}"
@@ -41,13 +37,12 @@ test "a level that can't be saved is still set, and the failure is reported" wit
     expect read_file("a") == heading
 
     if is_mended {
-      set_free_bytes(1_000_000)
+      set_disk_full(false)
       expect reply_to(running, "level easy") == "The level is now easy.\n{prompt}"
-      expect read_file("a") == heading.replace("normal", "easy")
-      expect reply_to(running, "quit") == "Your game is saved in a. Goodbye!\n"
+      expect read_file("a") == heading_of(level: "easy")
+      expect reply_to(running, "quit") == saved_farewell("a")
     } else {
-      expect reply_to(running, "quit")
-        == "Couldn't save to a.\nYou leave the game unfinished. Goodbye!\n"
+      expect reply_to(running, "quit") == "Couldn't save to a.\n{unsaved_farewell}"
     }
   })
 }
@@ -78,8 +73,7 @@ test "wherever its own updates fail, a game doesn't take that for someone else's
     with scenarios {
   count = each(0..=40)
   later_count = each(0, count)
-  with_game(() => {
-    write_file("game.txt", transcripts.my_game)
+  with_saved_game(() => {
     running = start_resumed()
     fail_disk_call_after(count)
     reply = reply_to(running, "G12")
@@ -97,13 +91,12 @@ test "wherever its own updates fail, a game doesn't take that for someone else's
 
 test "what a full disk kept a game from writing isn't its own when another run writes it"
     with scenarios {
-  with_game(() => {
-    write_file("game.txt", transcripts.my_game)
+  with_saved_game(() => {
     running = start_resumed()
-    set_free_bytes(0)
+    set_disk_full(true)
     expect reply_to(running, "G12").contains("Couldn't save to game.txt.\n")
 
-    set_free_bytes(1_000_000)
+    set_disk_full(false)
     _ = run_command("--resume game.txt", input: "G12\n")
     expect reply_to(running, "undo").contains(changed_line)
     expect read_file("game.txt")?.ends_with("G3 G2 G12 G1\n") == true

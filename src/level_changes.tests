@@ -1,13 +1,13 @@
 // The `level` command, and how a game goes on after it.
 import server/scenarios { CommandResult, read_file, run_command, write_file }
 import ./referee
-import ./sessions { every_card, expect_resumed, heading, with_game, with_you, yours_in }
+import ./sessions { every_card, expect_resumed, heading_of, with_game, with_you, yours_in }
 import ./transcripts
 
 test "level alone names the level, whether it came from the options or a file" with scenarios {
   (options, level) = each(("", "normal"), ("--level hard", "hard"), ("--resume a", "easy"))
   with_game(() => {
-    write_file("a", heading.replace("normal", "easy"))
+    write_file("a", heading_of(level: "easy"))
     expect run_command(options, input: " Level \n").stdout
       .contains("Lead any card.\nThe level is {level}.\nYour turn. Lead any card.\n")
   })
@@ -57,7 +57,7 @@ test "a new level is saved at once, and the game resumes at it" with scenarios {
   with_game(() => {
     expect run_command("--seed 7", input: "save game.txt\nlevel hard\nquit\n")
       == CommandResult { stdout: transcripts.level_saved }
-    expect read_file("game.txt") == "Tricks Before the Gong\nseed 7\nlevel hard\nrounds 4\n"
+    expect read_file("game.txt") == heading_of(level: "hard", rounds: 4)
     expect_resumed("game.txt", "level\nB12\nS4\nquit\n", transcripts.level_resumed)
   })
 }

@@ -3,8 +3,8 @@ import random
 import server/scenarios { CommandResult, read_file, run_command, start_command, write_file }
 import ./referee
 import ./sessions {
-  every_card, expect_resumed, heading, latest_trick, offered, reply_to, set_free_bytes, with_game,
-  yours_in,
+  every_card, expect_resumed, heading, heading_of, latest_trick, offered, reply_to, set_disk_full,
+  trick_lines, with_game, yours_in,
 }
 import ./transcripts
 
@@ -30,7 +30,7 @@ test "a game is resumed at a computer's turn, in a later round, and once it's ov
     expect_resumed("two.txt", "B10\nundo\nquit\n", transcripts.first_round_ended)
     expect_resumed("two.txt", second_round, transcripts.second_round)
 
-    set_free_bytes(0)  // A finished game isn't written again.
+    set_disk_full(true)  // A finished game isn't written again.
     expect_resumed("two.txt", "", transcripts.finished)
   })
 }
@@ -43,8 +43,7 @@ test "a game goes on in the same way from wherever its file stops" with scenario
     yours = yours_in(whole)
     straight = run_command(options, input: yours.join("\n")).stdout
     for count in 0..played.size {
-      tricks = played[..count].chunks(4).map(trick => trick.join(" ") + "\n").join("")
-      write_file("a", "Tricks Before the Gong\nseed 5\nlevel easy\nrounds 3\n{tricks}")
+      write_file("a", heading_of(5, "easy", 3) + trick_lines(played[..count]))
       current = played[count - count % 4..count]
       yours_played = count / 4 + Int(current.has("{yours[count / 4]}"))
       resumed = run_command("--resume a", input: yours[yours_played..].join("\n")).stdout
@@ -110,7 +109,7 @@ test "however a game is resumed and taken back, it's the game that's played stra
 }
 
 test "a bad file is named with its first bad line, and left alone" with scenarios {
-  text = "Tricks Before the Gong\nseed 7\nlevel normal\nrounds 4\nB12 B2 B9 B3\nS4 S7 R3 S2\n"
+  text = heading_of(rounds: 4) + "B12 B2 B9 B3\nS4 S7 R3 S2\n"
   with_game(() => {
     write_file("bad.txt", text)
     expect run_command("--resume bad.txt") == CommandResult {
@@ -137,7 +136,7 @@ test "a file that can't be read is named" with scenarios {
 test "a resumed game takes no other option, even at its default" with scenarios {
   option = each("--level normal", "--rounds 4", "--seed 7", "--watch")
   with_game(() => {
-    write_file("new.txt", "Tricks Before the Gong\nseed 7\nlevel normal\nrounds 4\n")
+    write_file("new.txt", heading_of(rounds: 4))
     run = run_command("--resume new.txt {option}")
     expect run.exit_code == 2 and run.stdout == ""
   })

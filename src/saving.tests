@@ -3,7 +3,9 @@ import server/scenarios {
   CommandResult, main_host, read_file, run_command, start_command, write_file,
 }
 import ./referee
-import ./sessions { every_card, heading, output_for, reply_to, with_game }
+import ./sessions {
+  every_card, heading, heading_of, output_for, reply_to, saved_farewell, trick_lines, with_game,
+}
 import ./transcripts
 
 test "a game is saved under a free name, and kept up to date there" with scenarios {
@@ -27,7 +29,7 @@ test "a later save moves the updates, and the earlier name is then taken" with s
   with_game(() => {
     output = output_for("save a\nsave a\nsave b\nb12\nsave a\nsave no/c\ns4\n")
     expect output.count("Saved to a.\n") == 2 and output.contains("a already exists.")
-    expect output.ends_with("Your game is saved in b. Goodbye!\n")
+    expect output.ends_with(saved_farewell("b"))
     expect read_file("a") == heading
     expect read_file("b") == heading + "B12 B2 B9 B3\nS4 S7 S12 S2\nG3 G2\n"
   })
@@ -36,10 +38,9 @@ test "a later save moves the updates, and the earlier name is then taken" with s
 test "a finished game's file has every card that was announced" (seed: u64) with scenarios {
   with_game(() => {
     run = run_command("--level easy --rounds 2 --seed {seed}", input: "save a\n" + every_card(24))
-    tricks = referee.cards_in(run.stdout).chunks(4).map(trick => trick.join(" ") + "\n")
-    expect tricks.size == 24
-    expect read_file("a")
-      == "Tricks Before the Gong\nseed {seed}\nlevel easy\nrounds 2\n{tricks.join("")}"
+    played = referee.cards_in(run.stdout)
+    expect played.size == 2 * 48
+    expect read_file("a") == heading_of(seed, "easy", 2) + trick_lines(played)
   })
 }
 
@@ -77,7 +78,7 @@ test "an old save with a control key in its name still resumes, and is updated" 
     write_file(name, heading)
     run = run_command("--resume '{name}'", input: "save {name}\nB12\n")
     expect run.stdout.contains("That name has a control key in it.")
-    expect run.stdout.ends_with("Your game is saved in {name}. Goodbye!\n")
+    expect run.stdout.ends_with(saved_farewell(name))
     expect read_file(name) == heading + "B12 B2 B9 B3\n"
   })
 }

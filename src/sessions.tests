@@ -1,16 +1,40 @@
 // Helpers for the tests that run the real main on a simulated machine.
-import server/scenarios { CommandResult, HostProcess, main_host, run_command, start_command }
+import server/scenarios {
+  CommandResult, HostProcess, main_host, run_command, start_command, write_file,
+}
 import ./cards { Card }
 import ./main
+import ./transcripts
 
 pub const computers: List<Str> = ["Ketut", "Sari", "Wayan", "Dewi"]
 pub const with_you: List<Str> = ["You", "Sari", "Wayan", "Dewi"]
 
 pub fn with_game(scene: fn()) { scenarios.run(main.main, autostart: false, scene) }
 
-// The heading of the games that `output_for` plays.
-pub const heading = "Tricks Before the Gong\nseed 7\nlevel normal\nrounds 1\n"
+// The same, on a machine that has `transcripts.my_game` in game.txt.
+pub fn with_saved_game(scene: fn()) {
+  with_game(() => {
+    write_file("game.txt", transcripts.my_game)
+    scene()
+  })
+}
 
+// The first lines of a saved game.
+pub fn heading_of(seed: u64 = 7, level: Str = "normal", rounds: Int = 1) -> Text {
+  "Tricks Before the Gong\nseed {seed}\nlevel {level}\nrounds {rounds}\n"
+}
+
+// The heading of the games that `output_for` and `start_with_full_disk` play.
+pub const heading: Text = heading_of()
+
+// The rest of a saved game, in which these cards have been played.
+pub fn trick_lines(played: [Text]) -> Text {
+  played.chunks(4).map(trick => trick.join(" ") + "\n").join("")
+}
+
+pub fn saved_farewell(name: Str) -> Text { "Your game is saved in {name}. Goodbye!\n" }
+
+pub const unsaved_farewell = "You leave the game unfinished. Goodbye!\n"
 pub const changed_line = "Couldn't save to game.txt: something else has changed it.\n"
 
 // Typing the whole deck once for each trick is sure to finish a game, with many refusals on the
@@ -46,14 +70,24 @@ pub fn reply_to(running: HostProcess, line: Str) -> Text {
   running.stdout()[before..]
 }
 
-pub fn set_free_bytes(count: Int) {
-  main_host().edit_disk(disk => { disk.free_bytes = count })
+pub fn set_disk_full(is_full: Bool) {
+  main_host().edit_disk(disk => {
+    disk.free_bytes = if is_full { 0 } else { 1_000_000 }
+  })
+}
+
+// Starts a game and saves it as `a`, and then fills the disk.
+pub fn start_with_full_disk() -> HostProcess {
+  running = start_command("--rounds 1 --seed 7")
+  expect reply_to(running, "save a").starts_with("Saved to a.\n")
+  set_disk_full(true)
+  running
 }
 
 // What was printed from the latest trick's heading on, up to the prompt.
 pub fn latest_trick(output: Str) -> Text {
   trick = output.split_text("\nTrick ").last() else panic("nothing was printed")
-  trick.trim_suffix("You leave the game unfinished. Goodbye!\n")
+  trick.trim_suffix(unsaved_farewell)
 }
 
 // The cards that you're offered at the latest prompt.

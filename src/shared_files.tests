@@ -2,8 +2,8 @@
 import sim
 import server/scenarios { HostProcess, read_file, run_command, write_file }
 import ./sessions {
-  changed_line, expect_resumed, latest_trick, offered, reply_to, set_free_bytes, start_resumed,
-  with_game,
+  changed_line, expect_resumed, heading_of, latest_trick, offered, reply_to, saved_farewell,
+  set_disk_full, start_resumed, unsaved_farewell, with_game, with_saved_game,
 }
 import ./transcripts
 
@@ -20,8 +20,7 @@ test "of two games that ask for one name at once, just one gets it" with scenari
 
 test "of two runs on one file, the one that's behind leaves the other's cards alone"
     with scenarios {
-  with_game(() => {
-    write_file("game.txt", transcripts.my_game)
+  with_saved_game(() => {
     ahead = start_resumed()
     behind = start_resumed()
     _ = reply_to(ahead, "G12")
@@ -31,16 +30,15 @@ test "of two runs on one file, the one that's behind leaves the other's cards al
 
     expect reply_to(behind, "level easy")
       .starts_with("The level is now easy.\n{changed_line}Your turn.")
-    expect reply_to(behind, "quit").ends_with("You leave the game unfinished. Goodbye!\n")
-    expect reply_to(ahead, "quit") == "Your game is saved in game.txt. Goodbye!\n"
+    expect reply_to(behind, "quit").ends_with(unsaved_farewell)
+    expect reply_to(ahead, "quit") == saved_farewell("game.txt")
     expect read_file("game.txt") == played
   })
 }
 
 test "of two runs that update one file at once, neither loses what it saved" with scenarios {
   operation = each(1..=120)
-  with_game(() => {
-    write_file("game.txt", transcripts.my_game)
+  with_saved_game(() => {
     (playing, leveling) = sim.pause_at_file_operation(
       operation,
       5s,
@@ -58,8 +56,7 @@ test "of two runs that update one file at once, neither loses what it saved" wit
 }
 
 test "notes that are put under a game's name stay, and a new name rescues the game" with scenarios {
-  with_game(() => {
-    write_file("game.txt", transcripts.my_game)
+  with_saved_game(() => {
     running = start_resumed()
     write_file("game.txt", "Buy rice.\n")
     expect reply_to(running, "G12").contains("tempo 1, pot 2\n{changed_line}Your hand: ")
@@ -71,8 +68,7 @@ test "notes that are put under a game's name stay, and a new name rescues the ga
 }
 
 test "a folder that's put under a game's name is a change too" with scenarios {
-  with_game(() => {
-    write_file("game.txt", transcripts.my_game)
+  with_saved_game(() => {
     running = start_resumed()
     scenarios.remove_file("game.txt")
     write_file("game.txt/notes", "Buy rice.\n")
@@ -83,16 +79,13 @@ test "a folder that's put under a game's name is a change too" with scenarios {
 
 test "nothing that a game does to its own file counts as a change" with scenarios {
   input = "save game.txt\nG12\nlevel easy\nlevel normal\nundo\nsave game.txt\nG8\n"
-  with_game(() => {
-    write_file("game.txt", transcripts.my_game)
-    expect_resumed("game.txt", input, transcripts.same_name)
-  })
+  with_saved_game(() => { expect_resumed("game.txt", input, transcripts.same_name) })
 }
 
 test "a handwritten file is replaced, though the game would have written it another way"
     with scenarios {
   start = each("", "\u{feff}")
-  text = "Tricks Before the Gong\r\nseed 7\r\nlevel normal\r\nrounds 4\r\nB12 B2"
+  text = heading_of(rounds: 4).replace("\n", "\r\n") + "B12 B2"
   with_game(() => {
     write_file("hand.txt", start + text)
     expect_resumed("hand.txt", "S4\nsave hand.txt\nquit\n", transcripts.handwritten)
@@ -139,9 +132,9 @@ fn Sharer.game(self) -> Text {
 // Types a line, and checks what's printed and what's left in the file.
 fn Sharer.check(edit self, line: Str, is_disk_full: Bool) {
   before = read_file("game.txt")
-  set_free_bytes(if is_disk_full { 0 } else { 1_000_000 })
+  set_disk_full(is_disk_full)
   reply = reply_to(@running, line)
-  set_free_bytes(1_000_000)
+  set_disk_full(false)
   undisturbed = reply_to(@twin, line)
 
   is_its_own = before is none or before == @last_had
@@ -155,7 +148,7 @@ fn Sharer.check(edit self, line: Str, is_disk_full: Bool) {
     expect read_file("game.txt") == before and reply.count(failure) == 1
     expect reply.replace(failure, "") == undisturbed
       .replace("Saved to game.txt.\n", "")
-      .replace("Your game is saved in game.txt.", "You leave the game unfinished.")
+      .replace(saved_farewell("game.txt"), unsaved_farewell)
   }
 }
 
@@ -163,8 +156,7 @@ test "whatever else uses its file, a game replaces just what it last read or wro
   events: Events,
   is_full_on_leaving: Bool,
 ) with scenarios {
-  with_game(() => {
-    write_file("game.txt", transcripts.my_game)
+  with_saved_game(() => {
     var runs = [Sharer.start("first"), Sharer.start("second")]
     for event in events {
       match event {
