@@ -1,6 +1,7 @@
 // What you can type at your turn: refused lines, help, hints and `undo`.
-import server/scenarios
+import server/scenarios { CommandResult, run_command }
 import ./sessions { every_card, output_for, with_game }
+import ./transcripts
 
 test "a refused line says why, and the player is asked again" with scenarios {
   with_game(() => {
@@ -25,6 +26,13 @@ test "a hint lists the legal cards, best first" with scenarios {
     rows = hint.lines().filter(line => line.starts_with("  ")).map(line => line.words().list())
     expect rows.map(row => row[0]).sorted() == ["G10", "G12", "G8"]
     expect rows.map(row => row[1]).reversed().is_sorted()
+  })
+}
+
+test "a session of refused lines, help and a hint prints just what it should" with scenarios {
+  input = "b1\nB13\nrules\n?\n\n b12 \nS4\nB7\nhint\nG12\nr1*\nq\n"
+  with_game(() => {
+    expect run_command("--seed 7", input: input) == CommandResult { stdout: transcripts.commands }
   })
 }
 

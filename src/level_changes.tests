@@ -79,6 +79,15 @@ test "changing the level at the last trick changes no score" with scenarios {
   })
 }
 
+test "a level that's changed in a later round holds through undo and resuming" with scenarios {
+  input = "level hard\nS10\nS6\nundo\nlevel normal\nS6\nR8\n"
+  with_game(() => {
+    write_file("long.txt", transcripts.three_rounds)
+    expect_resumed("long.txt", input, transcripts.three_rounds_leveled)
+    expect_resumed("long.txt", "level\nundo\nR8\nB9\nquit\n", transcripts.three_rounds_resumed)
+  })
+}
+
 // What was printed, without each reply to a change of level and the prompt that follows it.
 fn without_level_changes(output: Str) -> Text {
   parts = output.split_text("The level is now ").list()

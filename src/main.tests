@@ -1,7 +1,8 @@
 // Whole games and their options. The tests of each other subject have a file of their own.
-import server/scenarios { run_command }
+import server/scenarios { CommandResult, run_command }
 import ./referee
 import ./sessions { computers, every_card, with_game, with_you }
+import ./transcripts
 
 test "four computer players keep to the rules" (seed: u64) with scenarios {
   with_game(() => {
@@ -9,6 +10,13 @@ test "four computer players keep to the rules" (seed: u64) with scenarios {
     expect run.exit_code == 0 and run.stderr == ""
     expect run.stdout.starts_with("Tricks Before the Gong (seed {seed})\n\n=== Round 1")
     referee.check_game(run.stdout, computers, 2)
+  })
+}
+
+test "a watched game prints each trick, the scores and the verdict" with scenarios {
+  with_game(() => {
+    expect run_command("--watch --seed 1 --level easy --rounds 1")
+      == CommandResult { stdout: transcripts.watched }
   })
 }
 

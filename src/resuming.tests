@@ -124,6 +124,20 @@ test "a bad file is named with its first bad line, and left alone" with scenario
   })
 }
 
+test "a short trick, a missing line or a round too many is refused, and left alone" with scenarios {
+  (text, number) = each(
+    (heading_of(rounds: 4) + "B12 B2\nB9 B3\n", 5),
+    (heading_of(rounds: 4).replace("level normal\n", ""), 3),
+    (transcripts.three_rounds.replace("rounds 3", "rounds 1"), 17),
+  )
+  with_game(() => {
+    write_file("bad.txt", text)
+    run = run_command("--resume bad.txt")
+    expect run.exit_code == 1 and run.stdout == "" and run.stderr.contains("line {number}:")
+    expect read_file("bad.txt") == text
+  })
+}
+
 test "a file that can't be read is named" with scenarios {
   name = each("missing.txt", "folder")
   with_game(() => {
