@@ -1,4 +1,5 @@
-import ./helpers { board_after, card_named, cards_named, random_card, random_round }
+import ./helpers { board_after, card_named, cards_named, random_round }
+import /test/matches
 
 type PlayCount = Int where 0 <= it < 48
 
@@ -31,22 +32,7 @@ test "it lets a trick go, to keep its high card for the great gong" {
 }
 
 test "it takes far more than its share from players who choose at random" {
-  var rng = random.new(1), total = 0
-  for number in 0..60 {
-    var round = Round.deal(number % 4, edit rng)
-    while not round.board.is_over() {
-      card = if round.board.turn() == 0 {
-        choose_card(round.view(), 10, edit rng)
-      } else {
-        random_card(round, edit rng)
-      }
-
-      _ = round.play(card)
-    }
-
-    total += round.board.tally.scores[0]
-  }
-
+  total = matches.play([:imagines(10), :at_random, :at_random, :at_random], 60)[0]
   expect total > 270  // An even share is 180.
 }
 

@@ -2,6 +2,7 @@ import random { Rng }
 import ./boards { Board }
 import ./cards { Card }
 import ./rounds { Round }
+import /test/matches { random_card }
 
 pub fn card_named(name: Str) -> Card { Card.parse(name) else panic("a test misspelled a card") }
 
@@ -13,10 +14,6 @@ pub fn board_after(names: Str) -> Board {
   var board = Board.new(0)
   for card in cards_named(names) { _ = board.play(card) }
   board
-}
-
-pub fn random_card(round: Round, edit rng: Rng) -> Card {
-  rng.choice(round.legal_cards()) else panic("a player is stuck")
 }
 
 // A round in which this many cards have been played at random.

@@ -1,6 +1,7 @@
 import random
-import ./helpers { cards_named, random_card }
+import ./helpers { cards_named }
 import ./transcripts
+import /test/matches { random_card }
 
 const heading = "Tricks Before the Gong\nseed 7\nlevel normal\nrounds 4\n"
 

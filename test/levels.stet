@@ -1,10 +1,8 @@
-// Checks that hard players collect more than normal ones. Two of each play a deal, and then swap
-// hands, so that its luck cancels out. This is a script because it's too slow for a plain test.
+// Checks that hard players collect more than normal ones. Two of each play the same deals from both
+// pairs of seats, so that luck cancels out. It's a script because it's too slow for a plain test.
 import io
-import random
-import /src/computer
 import /src/game { Level }
-import /src/rounds { Round }
+import ./matches { Strategy }
 
 const deal_count = 100
 
@@ -12,20 +10,12 @@ const deal_count = 100
 const least_total = 1250
 
 fn main() -> u8 {
-  var dealer = random.new(1), rng = random.new(2), total = 0
-  for number in 0..deal_count {
-    dealt = Round.deal(number % 4, edit dealer)
-    for side in 0..2 {
-      var round = copy dealt
-      while not round.board.is_over() {
-        level = if round.board.turn() % 2 == side { Level.hard } else { Level.normal }
-        _ = round.play(computer.choose_card(round.view(), level.samples, edit rng))
-      }
+  hard = Strategy.imagines(Level.hard.samples)
+  normal = Strategy.imagines(Level.normal.samples)
+  first = matches.play([hard, normal, hard, normal], deal_count)
+  second = matches.play([normal, hard, normal, hard], deal_count)
 
-      total += round.board.tally.scores[side] + round.board.tally.scores[side + 2]
-    }
-  }
-
+  total = first[0] + first[2] + second[1] + second[3]
   if total < least_total {
     return io.report(1, "hard players collected only {total} tricks")
   }
