@@ -1,7 +1,5 @@
-import ./helpers { board_after, card_named, cards_named, random_round }
+import ./helpers { PlayCount, board_after, card_named, cards_named, random_round }
 import /test/matches
-
-type PlayCount = Int where 0 <= it < 48
 
 test "it finds a legal card in any position" (seed: Int, play_count: PlayCount) {
   var rng = random.new(seed)

@@ -4,6 +4,9 @@ import ./cards { Card }
 import ./rounds { Round }
 import /test/matches { random_card }
 
+// How many cards have been played in a round that isn't over.
+pub type PlayCount = Int where 0 <= it < 48
+
 pub fn card_named(name: Str) -> Card { Card.parse(name) else panic("a test misspelled a card") }
 
 // Reads a list such as "S7 B12".

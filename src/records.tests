@@ -5,15 +5,15 @@ import /test/matches { random_card }
 
 const heading = "Tricks Before the Gong\nseed 7\nlevel normal\nrounds 4\n"
 
-type PlayCount = Int where 0 <= it <= 5 * 48
+type HistorySize = Int where 0 <= it <= 5 * 48
 
 // A game of five rounds, in which this many cards have been played at random.
-fn random_record(seed: u64, level: Level, play_count: PlayCount) -> Record {
+fn random_record(seed: u64, level: Level, history_size: HistorySize) -> Record {
   var record = Record { game: Game { players: game.seating(:you), level, round_count: 5, seed } }
   var dealer = random.stream(seed, 0), rng = random.new(seed)
   for leader in [0, 1, 2, 3, 0] {
     var round = Round.deal(leader, edit dealer)
-    while record.history.size < play_count and not round.board.is_over() {
+    while record.history.size < history_size and not round.board.is_over() {
       card = random_card(round, edit rng)
       _ = round.play(card)
       record.history.push(card)
@@ -26,9 +26,9 @@ fn random_record(seed: u64, level: Level, play_count: PlayCount) -> Record {
 test "any legal play reads back as it was written" (
   seed: u64,
   level: Level,
-  play_count: PlayCount,
+  history_size: HistorySize,
 ) {
-  record = random_record(seed, level, play_count)
+  record = random_record(seed, level, history_size)
   expect Record.read(record.write()) == record
 }
 

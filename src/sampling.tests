@@ -1,6 +1,5 @@
-import ./helpers { random_round }
+import ./helpers { PlayCount, random_round }
 
-type PlayCount = Int where 0 <= it < 48
 type LatePlayCount = Int where 39 <= it < 48
 
 fn in_order(hands: Hands) -> List<List<Card>> {
