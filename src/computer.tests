@@ -21,7 +21,7 @@ test "it lets a trick go, to keep its high card for the great gong" {
   hands = [cards_named("S1"), cards_named("S2"), cards_named("S8"), cards_named("S12 S4")]
 
   // Seat 3 is the last to play to the eleventh trick.
-  view = Round.resume(board_after("{ten_tricks} S5 S6 S7"), hands).view()
+  view = Round.from_hands(board_after("{ten_tricks} S5 S6 S7"), hands).view()
   expect forecasts(view, 10, edit rng) == [
     Forecast { card: card_named("S12"), tricks: 0.0 },
     Forecast { card: card_named("S4"), tricks: 3.0 },

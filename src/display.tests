@@ -75,7 +75,7 @@ test "the unseen cards are listed by suit, with the suits that the others have r
     cards_named("R9 S3"),
     cards_named("R10 S8"),
   ]
-  expect unseen_lines(players, rounds.Round.resume(board, hands).view()) == """
+  expect unseen_lines(players, rounds.Round.from_hands(board, hands).view()) == """
     The others hold:
       G10
       R8 R9 R10

@@ -46,7 +46,7 @@ fn exact_forecast(real: Round, card: Card) -> F64 {
   deals = last_deals(real)
   var collected = 0
   for hands in deals {
-    var round = Round.resume(real.board, hands), next = card
+    var round = Round.from_hands(real.board, hands), next = card
     loop {
       if round.play(next) is some(finished) and finished.winner == you {
         collected += finished.payout?.tricks else 0

@@ -82,8 +82,8 @@ fn share(deck: [Card], seat: Seat) -> List<Card> {
   deck[first..first + tricks_per_round].sorted_by(card => (Int(card.suit), card.rank))
 }
 
-// Takes up a round partway through.
-pub fn Round.resume(take board: Board, take hands: Hands) -> Round {
+// The round in which the players hold these cards, as a computer player imagines that they might.
+pub fn Round.from_hands(take board: Board, take hands: Hands) -> Round {
   proved require hands_fit(board, hands) and has_each_card_once(board, hands)
 
   Round { board, hands }

@@ -5,7 +5,7 @@
 // number. Each is then equally likely, and nothing is ever tried twice.
 import random { Rng }
 import ./cards { Card }
-import ./deals { Room, can_take, one_less, ways, ways_before }
+import ./deal_counting { Room, can_take, one_less, ways, ways_before }
 import ./rounds { Hands, Round, View }
 import ./tricks { Seat, seat_count }
 
@@ -47,13 +47,13 @@ pub fn Sampler.sample(self, edit rng: Rng) -> Round {
     play.card.suit == play.led or every card in result.hands[play.seat] { card.suit != play.led }
   }
 
-  proof deals.there_is_a_way(@view, room_at_start(@view))
+  proof deal_counting.there_is_a_way(@view, room_at_start(@view))
   number = rng.below(@deal_count(room_at_start(@view)))
-  Round.resume(@view.board, @numbered_deal(number))
+  Round.from_hands(@view.board, @numbered_deal(number))
 }
 
 fn room_at_start(view: View) -> Room {
-  claim deals.is_starting_room(view.board, result)
+  claim deal_counting.is_starting_room(view.board, result)
 
   var room: Room = [0; seat_count]
   for seat in 0..seat_count {

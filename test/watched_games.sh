@@ -1,5 +1,5 @@
 #!/bin/sh
-# Runs long games through the built program, $PROGRAM.
+# Watches long games on the built program, $PROGRAM, and plays one again from the seed that it printed.
 set -eu
 
 # Checks that the last totals in a game's output add up to this many tricks.
