@@ -3,24 +3,14 @@ import ./boards { Board, FinishedTrick }
 import ./cards { Card, Suit }
 import ./computer { Forecast }
 import ./cycle { Beat }
+import ./players { Player, Players }
 import ./rounds { View }
-import ./scoring { tricks_per_round }
+import ./scoring { Scores, tricks_per_round }
 import ./tricks { Seat, seat_count }
 
-pub table Player | title: Str {
-  you            | "You"
-  ketut          | "Ketut"
-  sari           | "Sari"
-  wayan          | "Wayan"
-  dewi           | "Dewi"
-}
-
-pub type Players = [Player; seat_count]
-pub type Scores = [Size; seat_count]
-
 // Returns "You play" or "Sari plays".
-fn Player.does(self, verb: Str) -> Text {
-  if self is :you { "You {verb}" } else { "{@title} {verb}s" }
+fn does(player: Player, verb: Str) -> Text {
+  if player is :you { "You {verb}" } else { "{player.title} {verb}s" }
 }
 
 fn trick_count(count: Int) -> Text { count.with_noun("trick", "tricks") }
@@ -121,7 +111,7 @@ pub fn prompt_line(view: View) -> Text {
 }
 
 pub fn play_line(player: Player, card: Card, board_before: Board) -> Text {
-  played = "  {player.does("play")} {card}"
+  played = "  {does(player, "play")} {card}"
   tempo = card.drum() else return "{played}."
   if tempo > board_before.tempo { return "{played}. Tak-tak! The tempo quickens to {tempo}." }
   if tempo < board_before.tempo { return "{played}. Dhung... The tempo slows to {tempo}." }
@@ -130,10 +120,10 @@ pub fn play_line(player: Player, card: Card, board_before: Board) -> Text {
 
 pub fn outcome_line(players: Players, finished: FinishedTrick, pot_after: Size) -> Text {
   winner = players[finished.winner]
-  won = "  {winner.does("win")} with {finished.card}."
+  won = "  {does(winner, "win")} with {finished.card}."
   payout = finished.payout else return "{won} No gong, so the pot grows to {pot_after}."
 
-  collected = "{winner.does("collect")} {trick_count(payout.tricks)}"
+  collected = "{does(winner, "collect")} {trick_count(payout.tricks)}"
   match payout.gong {
     :small => "{won} (gong) {collected}, leaving {pot_after} in the pot."
     :great => "{won} ((( GONG ))) {collected}, the whole pot."
@@ -160,7 +150,7 @@ pub fn verdict(players: Players, totals: Scores) -> Text {
   winners = seats.map(seat => players[seat])
   best = totals[seats[0]]
   if winners is [winner] {
-    return "{winner.does("win")} the game with {trick_count(best)}."
+    return "{does(winner, "win")} the game with {trick_count(best)}."
   }
 
   "{winners.map(winner => winner.title).join(" and ")} share the game, with {trick_count(best)} each."

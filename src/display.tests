@@ -1,11 +1,11 @@
 import ./helpers { board_after, card_named, cards_named }
 
-const players: Players = [:you, :sari, :wayan, :dewi]
+const seated: Players = [:you, :sari, :wayan, :dewi]
 
 fn outcome_of(earlier: Str, last: Str) -> Text {
   var board = board_after(earlier)
   finished = board.play(card_named(last)) else panic("the trick isn't finished")
-  outcome_line(players, finished, board.tally.pot).trim()
+  outcome_line(seated, finished, board.tally.pot).trim()
 }
 
 test "the cycle keeps its shape as the beat moves" {
@@ -15,7 +15,7 @@ test "the cycle keeps its shape as the beat moves" {
 }
 
 test "a trick's heading has the scores, the beat, the tempo and the pot" {
-  expect trick_heading(players, board_after("G8 G9 G7 G3  S12 S8 S7 S6")).lines() == [
+  expect trick_heading(seated, board_after("G8 G9 G7 G3  S12 S8 S7 S6")).lines() == [
     "",
     "Trick 3 of 12   (You 0, Sari 1, Wayan 0, Dewi 0)",
     "  . . .[o]. . . o . . . o . . . O   tempo 3, pot 1",
@@ -58,9 +58,9 @@ test "a hint gives each card's forecast, best first" {
 }
 
 test "the most tricks win, and a tie is shared" {
-  expect verdict(players, [1, 2, 9, 0]) == "Wayan wins the game with 9 tricks."
-  expect verdict(players, [5, 2, 0, 5]) == "You and Dewi share the game, with 5 tricks each."
-  expect verdict(players, [3, 3, 3, 3])
+  expect verdict(seated, [1, 2, 9, 0]) == "Wayan wins the game with 9 tricks."
+  expect verdict(seated, [5, 2, 0, 5]) == "You and Dewi share the game, with 5 tricks each."
+  expect verdict(seated, [3, 3, 3, 3])
     == "You and Sari and Wayan and Dewi share the game, with 3 tricks each."
 }
 
@@ -75,7 +75,7 @@ test "the unseen cards are listed by suit, with the suits that the others have r
     cards_named("R9 S3"),
     cards_named("R10 S8"),
   ]
-  expect unseen_lines(players, rounds.Round.from_hands(board, hands).view()) == """
+  expect unseen_lines(seated, rounds.Round.from_hands(board, hands).view()) == """
     The others hold:
       G10
       R8 R9 R10

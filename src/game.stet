@@ -4,11 +4,12 @@ import random { Rng }
 import ./boards
 import ./cards { Card }
 import ./computer { SampleCount }
-import ./display { Player, Players, Scores }
+import ./display
 import ./human
 import ./keeping { Keeper }
+import ./players { Players }
 import ./rounds { Round }
-import ./scoring { tricks_per_round }
+import ./scoring { Scores, tricks_per_round }
 import ./tricks { Seat, seat_count }
 
 pub type RoundCount = Int where it >= 1, "has to be at least 1"
@@ -21,9 +22,6 @@ pub table Level | samples: SampleCount {
 }
 
 pub data Game { players: Players, level: Level, round_count: RoundCount, seed: u64 }
-
-// The same three computer players join whoever has the first seat.
-pub fn seating(first: Player) -> Players { [first, :sari, :wayan, :dewi] }
 
 // The dealer has its own generator, so that a seed gives the same deals however they're played.
 pub fn Game.dealer(self) -> Rng { random.stream(@seed, 0) }

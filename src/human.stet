@@ -3,9 +3,10 @@ import io
 import random
 import ./cards { Card }
 import ./computer
-import ./display { Players }
+import ./display
 import ./game { Game, Level }
 import ./keeping { Keeper }
+import ./players { Players }
 import ./rounds { View }
 
 pub type Quit {}

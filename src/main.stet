@@ -4,6 +4,7 @@ import ./cards { Card }
 import ./game { Game, Level, RoundCount }
 import ./human
 import ./keeping { Keeper }
+import ./players
 import ./records
 
 // Tricks Before the Gong: a card game in which tricks wait in a pot until a gong sounds.
@@ -54,7 +55,7 @@ fn main() -> u8 {
   options = cli.read<Options>("gong") catch e { return cli.report(e) }
   file = options.resume else {
     chosen = Game {
-      players: game.seating(if options.watch { :ketut } else { :you }),
+      players: players.seating(if options.watch { :ketut } else { :you }),
       level: options.level else :normal,
       round_count: options.rounds else 4,
       seed: options.seed else u64(Random.below(fresh_seed_count)),

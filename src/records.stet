@@ -1,6 +1,7 @@
 // The text of a saved game: four lines of heading, and then every card played, a trick to a line.
 import ./cards { Card }
 import ./game { Game, Level, RoundCount }
+import ./players
 import ./rounds { Round }
 import ./tricks { seat_count }
 
@@ -80,7 +81,7 @@ fn read_heading(lines: [Str]) -> Game {
   seed = read_seed(lines.get(1)) else fail BadLine { number: 2, problem: :seed }
   level = read_level(lines.get(2)) else fail BadLine { number: 3, problem: :level }
   round_count = read_rounds(lines.get(3)) else fail BadLine { number: 4, problem: :rounds }
-  Game { players: game.seating(:you), level, round_count, seed }
+  Game { players: players.seating(:you), level, round_count, seed }
 }
 
 fn read_seed(line: Str?) -> u64? { line?.strip_prefix("seed ")?.to_u64() }

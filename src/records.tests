@@ -9,7 +9,7 @@ type HistorySize = Int where 0 <= it <= 5 * 48
 
 // A game of five rounds, in which this many cards have been played at random.
 fn random_record(seed: u64, level: Level, history_size: HistorySize) -> Record {
-  var record = Record { game: Game { players: game.seating(:you), level, round_count: 5, seed } }
+  var record = Record { game: Game { players: players.seating(:you), level, round_count: 5, seed } }
   var dealer = random.stream(seed, 0), rng = random.new(seed)
   for leader in [0, 1, 2, 3, 0] {
     var round = Round.deal(leader, edit dealer)

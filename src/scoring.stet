@@ -7,13 +7,16 @@ pub const tricks_per_round = 12
 
 pub type TrickCount = Int where 0 <= it <= tricks_per_round
 
+// How many tricks each seat has collected.
+pub type Scores = [Size; seat_count]
+
 pub data Payout { gong: Gong, tricks: Size }
 
 pub type Tally {
   pub readonly beat: Beat = cycle.cycle_beats,
   pub readonly tricks_played: TrickCount = 0,
   pub readonly pot: Size = 0,
-  pub readonly scores: [Size; seat_count] = [0; seat_count],
+  pub readonly scores: Scores = [0; seat_count],
 }
   // No trick is lost or paid twice.
   claim @pot + @scores.sum() == @tricks_played

@@ -3,8 +3,8 @@
 import random { Rng }
 import /src/cards { Card }
 import /src/computer { SampleCount }
-import /src/display { Scores }
 import /src/rounds { Round }
+import /src/scoring { Scores }
 
 pub type Strategy = imagines(SampleCount) | at_random
 
