@@ -4,13 +4,14 @@ import random { Rng }
 import ./boards
 import ./cards { Card }
 import ./computer { SampleCount }
+import ./dealing { Dealer, computers_rng, deal_of }
 import ./display
 import ./human
 import ./keeping { Keeper }
 import ./players { Players }
 import ./rounds { Round }
 import ./scoring { Scores, tricks_per_round }
-import ./tricks { Seat, seat_count }
+import ./tricks { seat_count }
 
 pub type RoundCount = Int where it >= 1, "has to be at least 1"
 
@@ -22,9 +23,6 @@ pub table Level | samples: SampleCount {
 }
 
 pub data Game { players: Players, level: Level, round_count: RoundCount, seed: u64 }
-
-// The dealer has its own generator, so that a seed gives the same deals however they're played.
-pub fn Game.dealer(self) -> Rng { random.stream(@seed, 0) }
 
 const cards_per_round = seat_count * tricks_per_round
 
@@ -74,10 +72,12 @@ pub fn Game.play(self, resumed: List<Card>?, edit keeper: Keeper) {
   finished_count = history.size / cards_per_round
 
   var current = self  // A round may change its level.
-  var dealer = @dealer(), rng = random.stream(@seed, 1)
+  var dealer = Dealer.new(@seed), rng = computers_rng(@seed)
   var totals: Scores = [0; seat_count], input = io.stdin()
   for index in 0..@round_count {
-    invariant Game.play_round.calls.size == index and dealer == dealer_after(@seed, index)
+    invariant Game.play_round.calls.size == index
+      and dealer.seed == @seed
+      and dealer.dealt_count == index
     invariant current == Game { ..self, level: current.level } and keeper.finished.game == current
     invariant if @players.has(:you) {
       keeper.finished.history.size == 48 * index
@@ -89,7 +89,7 @@ pub fn Game.play(self, resumed: List<Card>?, edit keeper: Keeper) {
       Console.print("\n=== Round {index + 1} of {@round_count} ===")
     }
 
-    dealt = Round.deal(index % seat_count, edit dealer)
+    dealt = dealer.deal()
     played = if index <= finished_count {
       history[index * cards_per_round..].first_items(cards_per_round)
     } else {
@@ -110,25 +110,6 @@ pub fn Game.play(self, resumed: List<Card>?, edit keeper: Keeper) {
 
   if finished_count < @round_count { keeper.update([]) }
   Console.print("\n{display.verdict(@players, totals)}")
-}
-
-// The dealer once it has dealt this many rounds, and done nothing else.
-spec fn dealer_after(seed: u64, count: Int) -> Rng {
-  decreases max(count, 0)
-
-  if count <= 0 { return random.stream(seed, 0) }
-  after_deal((count - 1) % 4, dealer_after(seed, count - 1)).1
-}
-
-// Rounds are numbered from 0.
-spec fn deal_of(seed: u64, index: Int) -> Round {
-  after_deal(index.floor_mod(4), dealer_after(seed, index)).0
-}
-
-// One step of those. Only claims call it.
-fn after_deal(leader: Seat, take dealer: Rng) -> (Round, Rng) {
-  dealt = Round.deal(leader, edit dealer)
-  (dealt, dealer)
 }
 
 // The hands and the board, once these cards have been played straight through from the deal. The
@@ -348,11 +329,13 @@ fn Game.rethink(self, finished: [Card]) -> Rng {
   proved require finished.size % 48 == 0
   claim result == @numbers_after(finished)
 
-  var dealer = @dealer(), rng = random.stream(@seed, 1)
+  var dealer = Dealer.new(@seed), rng = computers_rng(@seed)
   for index in 0..finished.size / cards_per_round {
-    invariant dealer == dealer_after(@seed, index) and rng == @numbers_after(finished[..48 * index])
+    invariant dealer.seed == @seed
+      and dealer.dealt_count == index
+      and rng == @numbers_after(finished[..48 * index])
 
-    dealt = Round.deal(index % seat_count, edit dealer)
+    dealt = dealer.deal()
     history = finished[index * cards_per_round..][..cards_per_round]
     _ = @replay(dealt, history, edit rng, is_quiet: true)
   }

@@ -1,5 +1,6 @@
 // The text of a saved game: four lines of heading, and then every card played, a trick to a line.
 import ./cards { Card }
+import ./dealing { Dealer }
 import ./game { Game, Level, RoundCount }
 import ./players
 import ./rounds { Round }
@@ -41,24 +42,23 @@ pub fn Record.read(text: Str) -> Record {
 
   lines = text.trim_prefix("\u{feff}").lines()  // Some editors begin with a byte-order mark.
   game = read_heading(lines)
-  var record = Record { game }, dealer = game.dealer()
-  var round = Round.deal(0, edit dealer), dealt_count = 1
+  var record = Record { game }, dealer = Dealer.new(game.seed)
+  var round = dealer.deal()
   for at in heading_size..lines.size {
-    invariant record.history.size == 48 * (dealt_count - 1) + round.board.plays.size
+    invariant record.history.size == 48 * (dealer.dealt_count - 1) + round.board.plays.size
     invariant record.history.size == Round.play.calls.size
-    invariant record.game == game and dealt_count <= game.round_count
+    invariant record.game == game and dealer.dealt_count <= game.round_count
 
     number = at + 1
     if round.board.is_over() {
-      if dealt_count == game.round_count { fail BadLine { number, problem: :game_over } }
-      round = Round.deal(dealt_count % seat_count, edit dealer)
-      dealt_count += 1
+      if dealer.dealt_count == game.round_count { fail BadLine { number, problem: :game_over } }
+      round = dealer.deal()
     }
 
     trick = read_trick(lines[at], number == lines.size)
       else fail BadLine { number, problem: :not_a_trick }
     for card in trick {
-      invariant record.history.size == 48 * (dealt_count - 1) + round.board.plays.size
+      invariant record.history.size == 48 * (dealer.dealt_count - 1) + round.board.plays.size
       invariant record.history.size == Round.play.calls.size and record.game == game
 
       if not round.board.trick.allows(round.hand(), card) {
