@@ -108,7 +108,7 @@ pub fn Game.play(self, resumed: List<Card>?, edit keeper: Keeper) {
     }
   }
 
-  if finished_count < @round_count { keeper.update([]) }
+  if finished_count < @round_count { _ = keeper.update([]) }
   Console.print("\n{display.verdict(@players, totals)}")
 }
 
@@ -284,7 +284,7 @@ fn Game.play_round(
     player = @players[view.board.turn()]
     card = if player is :you {
       history = view.board.history()
-      keeper.update(history)
+      _ = keeper.update(history)
       move = human.choose_move(@players, view, edit keeper, edit input)
 
       // A file has just one level, and a resumed game thinks through all of its cards at that one.

@@ -9,7 +9,8 @@ import ./keeping { Keeper }
 import ./players { Players }
 import ./rounds { View }
 
-pub type Quit {}
+// `saved_in` is the game's file, if the update on leaving was written there.
+pub data Quit { saved_in: Text? }
 
 // To take back a card is to go back to when just `kept` of the round's cards had been played.
 pub type Move = play(Card) | take_back(kept: Size)
@@ -150,12 +151,12 @@ pub fn choose_move(
     last io.Reader.read_line(_, _) returned none or last parse_command(_) returned some(:quit)
   }
 
-  // However you leave, the game's file is updated after the last wait for you, so what the keeper
-  // then says of it isn't stale.
-  claim if fails Quit(_) {
+  // However you leave, the game's file is updated after the last wait for you, and the game is
+  // called saved just as that update says.
+  claim if fails Quit(quit) {
     after io.Reader.read_line(_, _) returned _ {
-      last Keeper.update(updated, current) returned _
-        and updated == keeper
+      last Keeper.update(_, current) returned saved_in
+        and saved_in == quit.saved_in
         and current == view.board.history()
     }
   }
@@ -182,13 +183,13 @@ pub fn choose_move(
         if view.board.last_play_by(view.board.turn()) is some(at) { return :take_back(at) }
         Console.print("Nothing to take back in this round.")
       }
-      :save(name) => Console.print(keeper.save_as(name, view.board.history()))
+      :save(name) => keeper.save_as(name, view.board.history())
       :show_level => Console.print("The level is {keeper.level().name}.")
       :set_level(none) => Console.print("Type level and easy, normal or hard.")
       :set_level(some(level)) => {
         keeper.set_level(level)
         Console.print("The level is now {level.name}.")
-        keeper.update(view.board.history())
+        _ = keeper.update(view.board.history())
       }
       :rules => Console.print(rules)
       :help => Console.print(help)
@@ -196,6 +197,5 @@ pub fn choose_move(
     }
   }
 
-  keeper.update(view.board.history())
-  fail Quit {}
+  fail Quit { saved_in: keeper.update(view.board.history()) }
 }

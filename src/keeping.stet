@@ -1,4 +1,4 @@
-// Keeps a game in the file that its player has named.
+// Keeps a game in the file that its player has named, and tells them how that went.
 import file_changes { Snapshot }
 import io
 import system
@@ -8,11 +8,7 @@ import ./records { Record }
 
 pub type Keeper {
   pub readonly finished: Record,  // The rounds that are over.
-  name: Text? = none,             // What the game is kept under.
-  is_written: Bool = false,       // Whether the latest write to that file succeeded.
-
-  // What this run last read or wrote there, and then any failed writes that may have landed anyway.
-  own_contents: List<List<u8>> = [],
+  file: GameFile? = none,
 }
 
 pub fn Keeper.new(game: Game) -> Keeper { Keeper { finished: Record { game } } }
@@ -25,12 +21,13 @@ pub spec fn Keeper.is_new(self, game: Game) -> Bool {
 // Returns the game that's saved under this name, and a keeper that goes on keeping it there.
 pub fn open(name: Str) -> (Record, Keeper) {
   claim if succeeds {
-    last io.read(_, _) returned found and result.1.own_contents == [found]
+    last io.read(_, _) returned found and result.1.file == GameFile { name, own_contents: [found] }
   }
 
   contents = io.read(path_of(name))
   saved = Record.read(contents.utf8_lossy())
-  (saved, Keeper { finished: Record { game: saved.game }, name, own_contents: [contents] })
+  file = GameFile { name, own_contents: [contents] }
+  (saved, Keeper { finished: Record { game: saved.game }, file })
 }
 
 pub fn Keeper.finish_round(edit self, history: [Card]) {
@@ -43,48 +40,88 @@ pub fn Keeper.level(self) -> Level { @finished.game.level }
 
 pub fn Keeper.set_level(edit self, level: Level) { @finished.game.level = level }
 
-// The game's file, if the latest write to it succeeded. Update it first, since it may have changed.
-pub fn Keeper.saved_in(self) -> Text? {
-  if @is_written { @name } else { none }
-}
-
-// A player may save anywhere that they can write.
-fn path_of(name: Str) -> Path { system.any_path(name) }
-
-// Returns what to tell the player. Here and below, `current` is the cards of an unfinished round.
-pub fn Keeper.save_as(edit self, name: Str, current: [Card]) -> Text {
-  // A name isn't taken before it's written to, and one that's refused changes nothing.
-  claim before Keeper.write(keeper, written_name, written) {
-    keeper == old self and written_name == name and written == current
+// Here and below, `current` is the cards of an unfinished round.
+pub fn Keeper.save_as(edit self, name: Str, current: [Card]) {
+  // The only file that's ever replaced is the one that the game is kept in. What's written is the
+  // game as it stands.
+  claim before GameFile.replace(file, contents) {
+    file == old @file and file.name == name and contents == (old self).file_contents(current)
   }
 
-  claim Keeper.write called or self == old self
+  claim before GameFile.create(new_name, contents) {
+    new_name == name and contents == (old self).file_contents(current)
+  }
 
-  if name.is_empty() { return "Type save and a file name." }
+  // A name only becomes the game's once it's been written to, and one that's refused changes
+  // nothing.
+  claim if GameFile.create returned _ {
+    last GameFile.create returned created and @file == created
+  } else if GameFile.replace called {
+    is_left_by_replacing(@file, old @file, (old self).file_contents(current))
+  } else {
+    @file == old @file
+  }
+
+  if name.is_empty() { return Console.print("Type save and a file name.") }
   if name.bytes.any(byte => byte is 0..=31 | 127) {
-    return "That name has a control key in it. Type it again."
+    return Console.print("That name has a control key in it. Type it again.")
   }
 
-  @write(name, current) catch e {
-    if e.reason is :exists { return "{name} already exists. Choose another name." }
-    return failure_line(name, e)
+  contents = @file_contents(current)
+  {
+    if edit @file is some(file) and file.name == name {
+      file.replace(contents)
+    } else {
+      @file = GameFile.create(name, contents)
+    }
+  } catch e {
+    if e.reason is :exists {
+      return Console.print("{name} already exists. Choose another name.")
+    }
+
+    return Console.print(failure_line(name, e))
   }
 
-  "Saved to {name}."
+  Console.print("Saved to {name}.")
 }
 
-// Brings the game's file up to date, if it has one.
-pub fn Keeper.update(edit self, current: [Card]) {
-  // The game is then called saved just if this call has written it, and under that name.
-  claim (@saved_in() is not none) == (Keeper.write returned _)
-  claim before Keeper.write(keeper, name, written) {
-    keeper == old self and name == old @name and written == current
+// Brings the game's file up to date, if it has one. Returns its name if it now holds the game.
+pub fn Keeper.update(edit self, current: [Card]) -> Text? {
+  claim before GameFile.replace(file, contents) {
+    file == old @file and contents == (old self).file_contents(current)
   }
 
-  claim @name == old @name and (@name is none or Keeper.write called)
+  claim GameFile.create never called
+  claim if old @file is none {
+    @file is none
+  } else {
+    GameFile.replace called
+      and is_left_by_replacing(@file, old @file, (old self).file_contents(current))
+  }
 
-  name = @name else return
-  @write(name, current) catch e { Console.print(failure_line(name, e)) }
+  // The game is called saved just if this call has written it, and under that name.
+  claim (result is not none) == (GameFile.replace returned _)
+  claim result is none or result == @file?.name
+
+  if @file is none { return none }
+  contents = @file_contents(current)
+  edit file = @file else return none
+  file.replace(contents) catch e {
+    Console.print(failure_line(file.name, e))
+    return none
+  }
+
+  file.name
+}
+
+// Whether it's still the same file, with nothing new as this run's own but what was being written.
+// If that was written, nothing else is.
+spec fn is_left_by_replacing(after: GameFile?, before: GameFile?, written: [u8]) -> Bool {
+  after is some(now)
+    and before is some(was)
+    and now.name == was.name
+    and (every own in now.own_contents { was.own_contents.has(own) or own == written })
+    and (not GameFile.replace returned _ or now.own_contents == [written])
 }
 
 fn failure_line(name: Str, error: io.Error) -> Text {
@@ -99,68 +136,63 @@ fn Keeper.file_contents(self, current: [Card]) -> List<u8> {
   Record { ..@finished, history: @finished.history + current }.write().into_bytes()
 }
 
-fn Keeper.write(edit self, name: Str, current: [Card]) {
+// The file that a game is kept in.
+type GameFile {
+  name: Text,
+
+  // What this run last read or wrote there, and then any failed writes that may have landed anyway.
+  own_contents: List<List<u8>>,
+}
+
+// A player may save anywhere that they can write.
+fn path_of(name: Str) -> Path { system.any_path(name) }
+
+// Takes a free name. Fails with :exists if anything has it.
+fn GameFile.create(name: Str, contents: [u8]) -> GameFile {
   // No new name has a control character, which the player couldn't see or type again.
-  proved require @name == name or every byte in name.bytes { byte >= 32 and byte != 127 }
+  proved require every byte in name.bytes { byte >= 32 and byte != 127 }
 
-  // Both of these calls write a file whole or not at all, and only in place of what they're told to
-  // expect. `io.save` replaces anything, and writes a name such as /dev/fd/3 in place.
-  claim never uses files except [files.read, Snapshot.replace_if_unchanged, io.save_new]
-
-  // The only file that's ever replaced is the one that the game is kept in, and only while it's
-  // missing or holds what this run put or found there.
-  claim before Snapshot.replace_if_unchanged(expected, path) {
-    old @name == name
-      and path.bytes == path_of(name).bytes
-      and if expected.bytes is some(contents) { (old @own_contents).has(contents) }
-  }
-
-  claim before io.save_new(path) { path.bytes == path_of(name).bytes }
-
-  // What's written is the game as it stands.
-  claim before Snapshot.replace_if_unchanged(_, _, data) {
-    data == (old self).file_contents(current)
-  }
-
-  claim before io.save_new(_, data) { data == (old self).file_contents(current) }
-
-  // A name only becomes the game's, and the game is only called saved, once it's been written
-  // there.
+  // `io.save_new` writes a file whole or not at all, and replaces nothing.
+  claim never uses files except [files.read, io.save_new]
+  claim before io.save_new(path, data) { path.bytes == path_of(name).bytes and data == contents }
   claim if succeeds {
-    @name == name
-      and @is_written
-      and (Snapshot.replace_if_unchanged returned _ or io.save_new returned _)
+    io.save_new returned _ and result.name == name and result.own_contents == [contents]
   }
 
-  claim if fails {
-    @name == old @name and @is_written == (old @is_written and @name != name)
-  }
-
-  // Nothing becomes this run's own but the game that it was writing, and a write that succeeds
-  // leaves only that.
-  claim if succeeds { @own_contents == [(old self).file_contents(current)] }
-  claim every contents in @own_contents {
-    (old @own_contents).has(contents) or contents == (old self).file_contents(current)
-  }
-
-  text = @file_contents(current)
+  // Look first, since a name can be taken in a folder that can't be written.
   path = path_of(name)
-  if @name == name {
-    @is_written = false
-    replace_own(path, @own_contents, text) catch e {
-      // A failing or stalled disk may report an error when the new file is already in place.
-      if e.reason is :other | :busy { @own_contents.push_unique(text) }
-      fail e
-    }
-  } else {
-    // Look first, since a name can be taken in a folder that can't be written.
-    if io.exists(path) { fail io.error(path, :exists) }
-    io.save_new(path, text)
-    @name = name
+  if io.exists(path) { fail io.error(path, :exists) }
+  io.save_new(path, contents)
+  GameFile { name, own_contents: [contents] }
+}
+
+fn GameFile.replace(edit self, contents: [u8]) {
+  // This call writes a file whole or not at all, and only in place of what it's told to expect.
+  // `io.save` replaces anything, and writes a name such as /dev/fd/3 in place.
+  claim never uses files except [files.read, Snapshot.replace_if_unchanged]
+
+  // The file is only replaced while it's missing, or holds what this run put or found there.
+  claim before Snapshot.replace_if_unchanged(expected, path, data) {
+    path.bytes == path_of(old @name).bytes
+      and data == contents
+      and if expected.bytes is some(found) { (old @own_contents).has(found) }
   }
 
-  @own_contents = [text]
-  @is_written = true
+  // Nothing becomes this run's own but what it was writing, and a write that succeeds leaves only
+  // that.
+  claim @name == old @name
+  claim every own in @own_contents { (old @own_contents).has(own) or own == contents }
+  claim if succeeds {
+    Snapshot.replace_if_unchanged returned _ and @own_contents == [contents]
+  }
+
+  replace_own(path_of(@name), @own_contents, contents) catch e {
+    // A failing or stalled disk may report an error when the new file is already in place.
+    if e.reason is :other | :busy { @own_contents.push_unique(contents) }
+    fail e
+  }
+
+  @own_contents = [contents]
 }
 
 // Fails with :changed unless the file has one of these contents, or has been deleted.

@@ -24,10 +24,12 @@ Options is cli.Cli { level as "--level" }
 const fresh_seed_count = 1_000_000_000
 
 // No file is changed but by saving the game.
-claim never uses files except [files.read, Keeper.write]
+claim never uses files except [files.read, keeping.GameFile.create, keeping.GameFile.replace]
+claim never uses keeping.GameFile.create except [Keeper.save_as]
+claim never uses keeping.GameFile.replace except [Keeper.save_as, Keeper.update]
 
-fn farewell(keeper: Keeper) -> Text {
-  name = keeper.saved_in() else return "You leave the game unfinished. Goodbye!"
+fn farewell(quit: human.Quit) -> Text {
+  name = quit.saved_in else return "You leave the game unfinished. Goodbye!"
   "Your game is saved in {name}. Goodbye!"
 }
 
@@ -78,7 +80,7 @@ fn main() -> u8 {
 inline fn play(chosen: Game, resumed: List<Card>?, take keeper: Keeper) -> u8 {
   chosen.play(resumed, edit keeper) catch e {
     match e {
-      human.Quit(_) => Console.print(farewell(keeper))
+      human.Quit(quit) => Console.print(farewell(quit))
       io.Error(reason) => return io.report(1, "gong: {reason}")
     }
   }
