@@ -37,8 +37,8 @@ spec fn dealer_after(seed: u64, count: Int) -> Rng {
   after_deal((count - 1) % 4, dealer_after(seed, count - 1)).1
 }
 
-// One step of those. Only claims call it.
-fn after_deal(leader: Seat, take dealer: Rng) -> (Round, Rng) {
+spec fn after_deal(leader: Seat, before: Rng) -> (Round, Rng) {
+  var dealer = before
   dealt = Round.deal(leader, edit dealer)
   (dealt, dealer)
 }
