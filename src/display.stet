@@ -118,6 +118,24 @@ pub fn play_line(player: Player, card: Card, board_before: Board) -> Text {
   "{played}. The drum holds the tempo at {tempo}."
 }
 
+// The lines of an unfinished trick, as they were printed when its cards were played.
+pub fn trick_so_far(players: Players, board: Board) -> List<Text> {
+  if board.trick.cards.is_empty() { return [] }
+
+  shown_from = board.plays.size - board.trick.cards.size
+  var lines = List<Text>(), earlier = Board.new(board.plays[0].seat)
+  for at, play in board.plays {
+    if at == shown_from { lines.push(trick_heading(players, earlier)) }
+    if at >= shown_from {
+      lines.push(play_line(players[play.seat], play.card, earlier))
+    }
+
+    _ = earlier.play(play.card)
+  }
+
+  lines
+}
+
 pub fn outcome_line(players: Players, finished: FinishedTrick, pot_after: Size) -> Text {
   winner = players[finished.winner]
   won = "  {does(winner, "win")} with {finished.card}."

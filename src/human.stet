@@ -6,7 +6,6 @@ import ./computer
 import ./display
 import ./game { Game, Level }
 import ./keeping { Keeper }
-import ./players { Players }
 import ./rounds { View }
 
 // `saved_in` is the game's file, if the update on leaving was written there.
@@ -14,6 +13,9 @@ pub data Quit { saved_in: Text? }
 
 // To take back a card is to go back to when just `kept` of the round's cards had been played.
 pub type Move = play(Card) | take_back(kept: Size)
+
+// Changing the level isn't a move, so a turn ends with a move and the level to go on at.
+pub data Choice { move: Move, level: Level }
 
 type Command =
   | play(Card)
@@ -84,35 +86,38 @@ fn hint(view: View) -> Text {
   display.hint_lines(computer.forecasts(view, hint_samples, edit rng))
 }
 
-// Whether the keeper has the level that was set last, if any was, and the same game otherwise.
-spec fn has_only_level_set(after: Keeper, before: Keeper) -> Bool {
-  level = after.level()
-  after.finished.game == Game { ..before.finished.game, level }
-    and after.finished.history == before.finished.history
-    and if Keeper.set_level called {
-      last Keeper.set_level(_, latest) returned _ and level == latest
-    } else {
-      level == before.level()
-    }
+fn set_level(edit game: Game, level: Level) {
+  game.level = level
+  Console.print("The level is now {level.name}.")
 }
 
-// Fails with Quit if the player leaves, or their input ends. Changing the level isn't a move, so a
-// new one is left with the keeper.
+// Whether the game has the level that was set last, if any was, and is otherwise as it was.
+spec fn has_only_level_set(now: Game, at_start: Game) -> Bool {
+  if set_level called {
+    last set_level(_, level) returned _ and now == Game { ..at_start, level }
+  } else {
+    now == at_start
+  }
+}
+
+// `history` is all of the game's cards so far. Fails with Quit if the player leaves, or their input
+// ends.
 pub fn choose_move(
-  players: Players,
+  at_start: Game,
+  history: [Card],
   view: View,
   edit keeper: Keeper,
   edit input: io.Reader,
-) -> Move {
-  claim if succeeds and result is :play(card) { view.board.trick.allows(view.hand, card) }
+) -> Choice {
+  claim if succeeds and result.move is :play(card) { view.board.trick.allows(view.hand, card) }
 
   // The card is the one that was typed last.
-  claim if succeeds and result is :play(card) {
+  claim if succeeds and result.move is :play(card) {
     last parse_command(_) returned some(:play(typed)) and typed == card
   }
 
   // A card is only taken back if you ask, and it's the last that you played.
-  claim if succeeds and result is :take_back(kept) {
+  claim if succeeds and result.move is :take_back(kept) {
     last parse_command(_) returned some(:undo)
       and kept < view.board.plays.size
       and view.board.plays[kept].seat == view.board.turn()
@@ -122,22 +127,30 @@ pub fn choose_move(
   }
 
   // The level is only set to one that you've just typed, and each that you type is set.
-  claim before Keeper.set_level(_, level) {
+  claim before set_level(_, level) {
     last parse_command(_) returned some(:set_level(some(typed))) and typed == level
   }
 
   claim after parse_command(_) returned some(:set_level(some(typed))) {
-    Keeper.set_level(level: typed) called
+    set_level(level: typed) called
   }
 
-  // Nothing that you type here changes the game that's kept, but for its level.
-  claim if succeeds { has_only_level_set(keeper, old keeper) }
+  // Nothing that you type here changes the game that goes on, or that's kept, but for its level.
+  claim if succeeds {
+    has_only_level_set(Game { ..at_start, level: result.level }, at_start)
+  }
+
+  claim before Keeper.save_as(_, _, kept, cards) {
+    has_only_level_set(kept, at_start) and cards == history
+  }
+
+  claim before Keeper.update(_, kept, cards) {
+    has_only_level_set(kept, at_start) and cards == history
+  }
 
   // The game's file is updated before you're asked again.
   claim before io.Reader.read_line(_, _) {
-    after Keeper.set_level(_, _) returned _ {
-      Keeper.update(current: view.board.history()) returned _
-    }
+    after set_level(_, _) returned _ { Keeper.update returned _ }
   }
 
   // Nothing is refused that the rules allow.
@@ -153,18 +166,21 @@ pub fn choose_move(
 
   // However you leave, the game's file is updated after the last wait for you, and the game is
   // called saved just as that update says.
-  claim if fails Quit(quit) {
-    after io.Reader.read_line(_, _) returned _ {
-      last Keeper.update(_, current) returned saved_in
-        and saved_in == quit.saved_in
-        and current == view.board.history()
-    }
+  claim if fails Quit(_) {
+    after io.Reader.read_line(_, _) returned _ { Keeper.update returned _ }
   }
 
+  claim if fails Quit(quit) {
+    last Keeper.update(_, kept) returned saved_in
+      and has_only_level_set(kept, at_start)
+      and saved_in == quit.saved_in
+  }
+
+  var game = at_start
   Console.print(display.hand_line(view.hand))
   Console.print(display.stakes_line(view.board))
   loop {
-    invariant has_only_level_set(keeper, old keeper)
+    invariant has_only_level_set(game, at_start)
 
     Console.print(display.prompt_line(view))
     line = input.read_line() else break
@@ -174,22 +190,26 @@ pub fn choose_move(
     }
 
     match command {
-      :play(card) if view.board.trick.allows(view.hand, card) => return :play(card)
+      :play(card) if view.board.trick.allows(view.hand, card) => {
+        return Choice { move: :play(card), level: game.level }
+      }
       :play(card) if view.hand.has(card) => Console.print("You must follow suit when you can.")
       :play(card) => Console.print("You don't hold {card}.")
       :hint => Console.print(hint(view))
-      :unseen => Console.print(display.unseen_lines(players, view))
+      :unseen => Console.print(display.unseen_lines(game.players, view))
       :undo => {
-        if view.board.last_play_by(view.board.turn()) is some(at) { return :take_back(at) }
+        if view.board.last_play_by(view.board.turn()) is some(at) {
+          return Choice { move: :take_back(at), level: game.level }
+        }
+
         Console.print("Nothing to take back in this round.")
       }
-      :save(name) => keeper.save_as(name, view.board.history())
-      :show_level => Console.print("The level is {keeper.level().name}.")
+      :save(name) => keeper.save_as(name, game, history)
+      :show_level => Console.print("The level is {game.level.name}.")
       :set_level(none) => Console.print("Type level and easy, normal or hard.")
       :set_level(some(level)) => {
-        keeper.set_level(level)
-        Console.print("The level is now {level.name}.")
-        _ = keeper.update(view.board.history())
+        set_level(edit game, level)
+        _ = keeper.update(game, history)
       }
       :rules => Console.print(rules)
       :help => Console.print(help)
@@ -197,5 +217,5 @@ pub fn choose_move(
     }
   }
 
-  fail Quit { saved_in: keeper.update(view.board.history()) }
+  fail Quit { saved_in: keeper.update(game, history) }
 }

@@ -3,20 +3,12 @@ import file_changes { Snapshot }
 import io
 import system
 import ./cards { Card }
-import ./game { Game, Level }
+import ./game { Game }
 import ./records { Record }
 
-pub type Keeper {
-  pub readonly finished: Record,  // The rounds that are over.
-  file: GameFile? = none,
-}
+pub type Keeper { file: GameFile? = none }
 
-pub fn Keeper.new(game: Game) -> Keeper { Keeper { finished: Record { game } } }
-
-// Whether this is the keeper of this game, and no round of it has been played yet.
-pub spec fn Keeper.is_new(self, game: Game) -> Bool {
-  @finished.game == game and @finished.history.is_empty()
-}
+pub fn Keeper.new() -> Keeper { Keeper {} }
 
 // Returns the game that's saved under this name, and a keeper that goes on keeping it there.
 pub fn open(name: Str) -> (Record, Keeper) {
@@ -26,30 +18,18 @@ pub fn open(name: Str) -> (Record, Keeper) {
 
   contents = io.read(path_of(name))
   saved = Record.read(contents.utf8_lossy())
-  file = GameFile { name, own_contents: [contents] }
-  (saved, Keeper { finished: Record { game: saved.game }, file })
+  (saved, Keeper { file: GameFile { name, own_contents: [contents] } })
 }
 
-pub fn Keeper.finish_round(edit self, history: [Card]) {
-  claim @finished.history == (old self).finished.history + history
-
-  @finished.history.extend(history)
-}
-
-pub fn Keeper.level(self) -> Level { @finished.game.level }
-
-pub fn Keeper.set_level(edit self, level: Level) { @finished.game.level = level }
-
-// Here and below, `current` is the cards of an unfinished round.
-pub fn Keeper.save_as(edit self, name: Str, current: [Card]) {
+pub fn Keeper.save_as(edit self, name: Str, game: Game, history: [Card]) {
   // The only file that's ever replaced is the one that the game is kept in. What's written is the
   // game as it stands.
   claim before GameFile.replace(file, contents) {
-    file == old @file and file.name == name and contents == (old self).file_contents(current)
+    file == old @file and file.name == name and contents == file_contents(game, history)
   }
 
   claim before GameFile.create(new_name, contents) {
-    new_name == name and contents == (old self).file_contents(current)
+    new_name == name and contents == file_contents(game, history)
   }
 
   // A name only becomes the game's once it's been written to, and one that's refused changes
@@ -57,7 +37,7 @@ pub fn Keeper.save_as(edit self, name: Str, current: [Card]) {
   claim if GameFile.create returned _ {
     last GameFile.create returned created and @file == created
   } else if GameFile.replace called {
-    is_left_by_replacing(@file, old @file, (old self).file_contents(current))
+    is_left_by_replacing(@file, old @file, file_contents(game, history))
   } else {
     @file == old @file
   }
@@ -67,7 +47,7 @@ pub fn Keeper.save_as(edit self, name: Str, current: [Card]) {
     return Console.print("That name has a control key in it. Type it again.")
   }
 
-  contents = @file_contents(current)
+  contents = file_contents(game, history)
   {
     if edit @file is some(file) and file.name == name {
       file.replace(contents)
@@ -86,27 +66,24 @@ pub fn Keeper.save_as(edit self, name: Str, current: [Card]) {
 }
 
 // Brings the game's file up to date, if it has one. Returns its name if it now holds the game.
-pub fn Keeper.update(edit self, current: [Card]) -> Text? {
+pub fn Keeper.update(edit self, game: Game, history: [Card]) -> Text? {
   claim before GameFile.replace(file, contents) {
-    file == old @file and contents == (old self).file_contents(current)
+    file == old @file and contents == file_contents(game, history)
   }
 
   claim GameFile.create never called
   claim if old @file is none {
     @file is none
   } else {
-    GameFile.replace called
-      and is_left_by_replacing(@file, old @file, (old self).file_contents(current))
+    GameFile.replace called and is_left_by_replacing(@file, old @file, file_contents(game, history))
   }
 
   // The game is called saved just if this call has written it, and under that name.
   claim (result is not none) == (GameFile.replace returned _)
   claim result is none or result == @file?.name
 
-  if @file is none { return none }
-  contents = @file_contents(current)
   edit file = @file else return none
-  file.replace(contents) catch e {
+  file.replace(file_contents(game, history)) catch e {
     Console.print(failure_line(file.name, e))
     return none
   }
@@ -132,8 +109,8 @@ fn failure_line(name: Str, error: io.Error) -> Text {
   }
 }
 
-fn Keeper.file_contents(self, current: [Card]) -> List<u8> {
-  Record { ..@finished, history: @finished.history + current }.write().into_bytes()
+fn file_contents(game: Game, history: [Card]) -> List<u8> {
+  Record { game, history }.write().into_bytes()
 }
 
 // The file that a game is kept in.

@@ -5,6 +5,7 @@ import ./game { Game, Level, RoundCount }
 import ./human
 import ./keeping { Keeper }
 import ./players
+import ./playing
 import ./records
 
 // Tricks Before the Gong: a card game in which tricks wait in a pot until a gong sounds.
@@ -35,7 +36,7 @@ fn farewell(quit: human.Quit) -> Text {
 
 fn main() -> u8 {
   // The game that's played is the one that the options ask for.
-  claim before Game.play(chosen, resumed) {
+  claim before playing.play_game(chosen, resumed) {
     any cli.read<Options>(_, _, _, _, _) returned options {
       is_asked_for = if options.resume is some(file) {
         last keeping.open(file.text()) returned (saved, _)
@@ -63,7 +64,7 @@ fn main() -> u8 {
       seed: options.seed else u64(Random.below(fresh_seed_count)),
     }
 
-    return play(chosen, none, Keeper.new(chosen))
+    return play(chosen, none, Keeper.new())
   }
 
   (saved, keeper) = keeping.open(file.text()) catch e {
@@ -77,8 +78,10 @@ fn main() -> u8 {
 }
 
 // Returns the exit code.
-inline fn play(chosen: Game, resumed: List<Card>?, take keeper: Keeper) -> u8 {
-  chosen.play(resumed, edit keeper) catch e {
+fn play(chosen: Game, resumed: List<Card>?, take keeper: Keeper) -> u8 {
+  proved require (resumed else []).size <= 48 * chosen.round_count
+
+  playing.play_game(chosen, resumed, keeper) catch e {
     match e {
       human.Quit(quit) => Console.print(farewell(quit))
       io.Error(reason) => return io.report(1, "gong: {reason}")

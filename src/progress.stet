@@ -84,11 +84,15 @@ pub fn Progress.player(self) -> Player { @game.players[@round.board.turn()] }
 // Your card is known once you've typed it, and so is anyone's that's being played again.
 pub type Pick = known(Card) | computers_choice
 
-pub fn Progress.play(edit self, pick: Pick) -> (Card, FinishedTrick?) uses nothing {
-  proved require match pick {
+pub spec fn Progress.allows(self, pick: Pick) -> Bool {
+  match pick {
     :known(card) => @round.board.trick.allows(@round.hand(), card)
     :computers_choice => @player() is not :you and not @round.board.is_over()
   }
+}
+
+pub fn Progress.play(edit self, pick: Pick) -> (Card, FinishedTrick?) uses nothing {
+  proved require @allows(pick)
 
   // Just that card is played, by the rules.
   claim boards.is_played(old @round.board, @round.board, result.0, result.1)
@@ -166,7 +170,7 @@ pub fn Progress.finish_round(edit self) {
 }
 
 // Goes back to when just `kept` of the round's cards had been played.
-pub fn Progress.take_back(edit self, kept: Size) {
+pub fn Progress.take_back(edit self, kept: Size) uses nothing {
   proved require kept <= @round.board.plays.size
   claim @game == old @game and @finished == old @finished
   claim @round.board.played_cards() == (old @round).board.played_cards()[..kept]
@@ -185,7 +189,7 @@ pub fn Progress.take_back(edit self, kept: Size) {
 
 // A file has just one level, and a resumed game thinks through all of its cards at that one. So a
 // game whose level is changed does too, or the two would go on with different random numbers.
-pub fn Progress.set_level(edit self, level: Level) {
+pub fn Progress.set_level(edit self, level: Level) uses nothing {
   proved require @game.players.has(:you) and not @round.board.is_over()
   claim @game == Game { ..old @game, level }
 
