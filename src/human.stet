@@ -100,8 +100,8 @@ spec fn has_only_level_set(now: Game, at_start: Game) -> Bool {
   }
 }
 
-// `history` is all of the game's cards so far. Fails with Quit if the player leaves, or their input
-// ends.
+// `at_start` is the game as this turn begins, and `history` is all its cards so far. Fails with
+// Quit if the player leaves, or their input ends.
 pub fn choose_move(
   at_start: Game,
   history: [Card],

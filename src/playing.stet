@@ -15,7 +15,7 @@ pub fn play_game(game: Game, resumed: List<Card>?, take keeper: Keeper) {
   proved require (resumed else []).size <= 48 * game.round_count
 
   // A card is only ever chosen at a turn, or while a turn is thought through again.
-  claim never uses human.choose_move except [play_turn]
+  claim never uses human.choose_move except [take_your_turn]
   claim never uses computer.choose_card except [Progress.play]
 
   // Each round starts where the one before it ended, and the first where the resumed cards lead.
@@ -119,18 +119,10 @@ fn play_turn(edit progress: Progress, edit keeper: Keeper, edit input: io.Reader
   // No new card is played without being announced.
   claim never uses Progress.play except [play_card, Progress.take_back, Progress.set_level]
 
-  // You're only asked to choose from your own hand, once the keeper has the game as it stands.
-  claim before human.choose_move(game, history, view) {
-    was.player() is :you
-      and (game, history, view) == (was.game, was.history, was.round.view())
-      and last Keeper.update(_, kept_game, kept_history) returned _
-      and (kept_game, kept_history) == (game, history)
-  }
-
-  // Your turn does just what you chose, in this round.
-  claim progress.finished == was.finished
+  // Your turn does just what you chose.
+  claim before take_your_turn(now) { now == was }
   claim if succeeds and was.player() is :you {
-    last human.choose_move returned choice and is_carried_out(choice, was, progress)
+    last take_your_turn(left) returned _ and progress == left
   }
 
   // A computer player's turn leaves the level alone, and adds the card that it would have chosen if
@@ -142,11 +134,34 @@ fn play_turn(edit progress: Progress, edit keeper: Keeper, edit input: io.Reader
       and progress.cards() == was.cards() + [card]
   }
 
+  claim progress.finished == was.finished
+
   if progress.round.board.trick.cards.is_empty() {
     Console.print(display.trick_heading(progress.game.players, progress.round.board))
   }
 
-  if progress.player() is not :you { return play_card(edit progress, :computers_choice) }
+  if progress.player() is :you {
+    take_your_turn(edit progress, edit keeper, edit input)
+  } else {
+    play_card(edit progress, :computers_choice)
+  }
+}
+
+fn take_your_turn(edit progress: Progress, edit keeper: Keeper, edit input: io.Reader) {
+  proved require progress.player() is :you and not progress.round.board.is_over()
+  spec was = old progress
+
+  // You choose from your own hand, once the keeper has been given the game as it stands.
+  claim before human.choose_move(game, history, view) {
+    (game, history, view) == (was.game, was.history, was.round.view())
+      and last Keeper.update(_, kept_game, kept_history) returned _
+      and (kept_game, kept_history) == (game, history)
+  }
+
+  claim progress.finished == was.finished
+  claim if succeeds {
+    last human.choose_move returned choice and is_carried_out(choice, was, progress)
+  }
 
   view = progress.round.view()
   _ = keeper.update(progress.game, progress.history)
@@ -162,6 +177,8 @@ fn play_turn(edit progress: Progress, edit keeper: Keeper, edit input: io.Reader
   }
 }
 
+// Whether the game is now at the level that you chose, and has just the cards that your move
+// leaves.
 spec fn is_carried_out(choice: Choice, before: Progress, after: Progress) -> Bool {
   after.game == Game { ..before.game, level: choice.level } and match choice.move {
     :play(card) => after.cards() == before.cards() + [card]

@@ -150,7 +150,7 @@ fn Progress.replay(edit self, card: Card) {
   _ = @play(:known(card))
 }
 
-// Adds the round's scores to the totals, and deals the next.
+// Adds the round's scores to the totals, and deals the next, even if the game is over.
 pub fn Progress.finish_round(edit self) {
   proved require @round.board.is_over()
   claim @game == old @game and @cards() == (old self).cards()
