@@ -70,19 +70,16 @@ fn play_round(edit progress: Progress, edit keeper: Keeper, edit input: io.Reade
   // it.
   claim before play_turn(now) { follows_latest_turn(now, old progress) }
   claim before score_round(now) { follows_latest_turn(now, old progress) }
-  claim if succeeds {
-    last score_round(left) returned _
-      and progress == left
-      and progress.finished_count == (old progress).finished_count + 1
-      and progress.game == Game { ..(old progress).game, level: progress.game.level }
-  }
+  claim if succeeds { last score_round(left) returned _ and progress == left }
+  claim if succeeds { progress.finished_count == (old progress).finished_count + 1 }
+  claim progress.game.round_count == (old progress).game.round_count
 
   Console.print("\n=== Round {progress.finished_count + 1} of {progress.game.round_count} ===")
   print_trick_so_far(progress)
   while not progress.round.board.is_over() {
     invariant follows_latest_turn(progress, old progress)
     invariant progress.finished == (old progress).finished
-    invariant progress.game == Game { ..(old progress).game, level: progress.game.level }
+    invariant progress.game.round_count == (old progress).game.round_count
 
     play_turn(edit progress, edit keeper, edit input)
   }
@@ -134,7 +131,9 @@ fn play_turn(edit progress: Progress, edit keeper: Keeper, edit input: io.Reader
       and progress.cards() == was.cards() + [card]
   }
 
+  // No turn changes a finished round, or any setting but the level.
   claim progress.finished == was.finished
+  claim progress.game == Game { ..was.game, level: progress.game.level }
 
   if progress.round.board.trick.cards.is_empty() {
     Console.print(display.trick_heading(progress.game.players, progress.round.board))
@@ -177,8 +176,7 @@ fn take_your_turn(edit progress: Progress, edit keeper: Keeper, edit input: io.R
   }
 }
 
-// Whether the game is now at the level that you chose, and has just the cards that your move
-// leaves.
+// Whether the game has the level that you chose, and just the cards that your move leaves.
 spec fn is_carried_out(choice: Choice, before: Progress, after: Progress) -> Bool {
   after.game == Game { ..before.game, level: choice.level } and match choice.move {
     :play(card) => after.cards() == before.cards() + [card]
