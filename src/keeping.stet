@@ -8,7 +8,11 @@ import ./records { Record }
 
 pub type Keeper { file: GameFile? = none }
 
-pub fn Keeper.new() -> Keeper { Keeper {} }
+pub fn Keeper.new() -> Keeper {
+  claim result.file is none
+
+  Keeper {}
+}
 
 // Returns the game that's saved under this name, and a keeper that goes on keeping it there.
 pub fn open(name: Str) -> (Record, Keeper) {
